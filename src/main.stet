@@ -1,0 +1,42 @@
+// The sort plan editor's server. NOTES.md lists the rules that must always hold. Any number of
+// copies can share the database.
+import cores
+import settings
+import server/account
+import server/config
+import server/db { Db }
+import server/http
+import server/session
+import server/session_sql
+import ./accounts { FirstSupervisor, Role }
+import ./database
+import ./sessions
+
+fn add_routes(edit router: http.Router<Text>) {
+  sessions.add_routes(edit router)
+  router.health("/healthz", () => true)
+}
+
+fn main() {
+  host = settings.host("HOST") else "127.0.0.1"
+  port = settings.port("PORT") else 8080
+  http_config = http.Config { max_body: 65_536, staff_role: Int(Role.supervisor) }
+
+  // Check the settings first, since a migration can't be undone.
+  http_config.validate(host)
+  first_supervisor = FirstSupervisor.from_settings()
+
+  account.reserve_hash_memory()
+  session.bearer_only()
+
+  // What a handler has checked is still true when it commits, across all copies of the server.
+  var opened = db.open_from_settings(db.all_serializable())
+  opened.migrate<database.Migrations>()
+
+  with Db = opened, session.Sessions = session_sql.in_db() {
+    if first_supervisor is some(supervisor) { supervisor.add_if_new() }
+    cores.each(config.core_count(port), _ => {
+      http.serve(host, port, http_config, sessions.identify, http.json_errors, add_routes)
+    })
+  }
+}

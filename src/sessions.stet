@@ -1,0 +1,40 @@
+// Signing in and out.
+import json { Json }
+import server/account
+import server/auth
+import server/http { Anyone, NoLimit, Request, Response }
+import server/session
+import server/verbs { Verbs }
+import ./accounts
+
+// Terminals are shared, so a session ends soon after its user walks away, and lasts a shift at
+// most.
+const rules = session.Rules { token_transport: :bearer, idle_timeout: 15m, lifetime: 12h }
+
+// Passwords are slow to hash, so the rush at the start of a shift waits in a queue.
+pub const hashing = http.Options { time_limit: 60s, cancel_on_disconnect: true }
+
+pub fn add_routes(edit router: http.Router<Text>) {
+  router.with(hashing, group => group.write("POST /session", sign_in))
+}
+
+// A caller's id is their account's name.
+pub fn identify(request: http.SignInRequest) -> auth.SignIn<Text> {
+  session.identify(request, rules, name => {
+    found = accounts.credentials(name) else return session.Account<Text>.unknown
+    session.Account<Text>.found(session.Stamp { hash: found.password_hash }, name, Int(found.role))
+  })
+}
+
+fn name_and_hash(name: Str) -> (Text, Text)? {
+  found = try accounts.credentials(name)
+  (found.name, found.password_hash)
+}
+
+data Login is Json { name: Text, password: account.Password }
+
+// `authenticate` limits how fast a caller can guess.
+fn sign_in(_: Anyone<NoLimit>, request: Request, login: Login) -> Response {
+  user = account.authenticate(request, login.name.lower_ascii(), login.password, name_and_hash)
+  session.begin(request, user, rules, http.empty(201))
+}
