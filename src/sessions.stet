@@ -2,10 +2,10 @@
 import json { Json }
 import server/account
 import server/auth
-import server/http { Anyone, NoLimit, Request, Response }
+import server/http { Anyone, NoLimit, Request, Response, SignedIn }
 import server/session
 import server/verbs { Verbs }
-import ./accounts
+import ./accounts { Role }
 
 // Terminals are shared, so a session ends soon after its user walks away, and lasts a shift at
 // most.
@@ -16,6 +16,9 @@ pub const hashing = http.Options { time_limit: 60s, cancel_on_disconnect: true }
 
 pub fn add_routes(edit router: http.Router<Text>) {
   router.with(hashing, group => group.write("POST /session", sign_in))
+  router.read("GET /session", show_caller)
+  router.write("DELETE /session", sign_out)
+  router.write("DELETE /sessions", sign_out_everywhere)
 }
 
 // A caller's id is their account's name.
@@ -38,3 +41,16 @@ fn sign_in(_: Anyone<NoLimit>, request: Request, login: Login) -> Response {
   user = account.authenticate(request, login.name.lower_ascii(), login.password, name_and_hash)
   session.begin(request, user, rules, http.empty(201))
 }
+
+data Caller is Json { name: Text, role: Role }
+
+fn show_caller(caller: SignedIn<Text>) -> Caller {
+  Caller { name: caller.id, role: Role.all[caller.role] }
+}
+
+fn sign_out(_: SignedIn<Text>, request: Request) -> Response {
+  session.end_current(request, rules, http.empty(204))
+}
+
+// This is for someone who has left themselves signed in at another terminal.
+fn sign_out_everywhere(caller: SignedIn<Text>) { session.end_all(caller.id) }
