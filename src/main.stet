@@ -8,12 +8,14 @@ import server/db { Db }
 import server/http
 import server/session
 import server/session_sql
+import ./account_routes
 import ./accounts { FirstSupervisor, Role }
 import ./database
 import ./sessions
 
 fn add_routes(edit router: http.Router<Text>) {
   sessions.add_routes(edit router)
+  account_routes.add_routes(edit router)
   router.health("/healthz", () => true)
 }
 

@@ -29,16 +29,12 @@ pub fn identify(request: http.SignInRequest) -> auth.SignIn<Text> {
   })
 }
 
-fn name_and_hash(name: Str) -> (Text, Text)? {
-  found = try accounts.credentials(name)
-  (found.name, found.password_hash)
-}
-
 data Login is Json { name: Text, password: account.Password }
 
 // `authenticate` limits how fast a caller can guess.
 fn sign_in(_: Anyone<NoLimit>, request: Request, login: Login) -> Response {
-  user = account.authenticate(request, login.name.lower_ascii(), login.password, name_and_hash)
+  user =
+    account.authenticate(request, login.name.lower_ascii(), login.password, accounts.name_and_hash)
   session.begin(request, user, rules, http.empty(201))
 }
 
