@@ -1,0 +1,84 @@
+// Postal codes, and the prefixes that match them. Digits are kept as a number and a length, so the
+// prefix 042 is the number 42 with a length of 3.
+
+pub const code_length = 5
+pub const code_count = 100_000
+
+type Length = Int where 0 <= it <= code_length
+
+table ten_to_the(length: Length) -> Int {
+  0 => 1
+  1 => 10
+  2 => 100
+  3 => 1_000
+  4 => 10_000
+  5 => 100_000
+}
+
+pub type Code = Int where 0 <= it < code_count
+
+pub fn parse_code(text: Str) -> Code? {
+  if text.size != code_length { return none }
+  Code.of(try parse_digits(text))
+}
+
+// Unlike the prelude's, this accepts the empty prefix.
+fn parse_digits(text: Str) -> Int? {
+  if text.is_empty() { 0 } else { Int.of(try text.parse_digits(10)) }
+}
+
+// The prefixes from `first` to `last`, which all have the same length. It's written as `100-149`,
+// or as `104` if there's just one. The default prefix has no digits, and is written as nothing.
+pub data PrefixRange { length: Length, first: Int, last: Int }
+  where 0 <= first <= last < ten_to_the(length)
+
+pub fn PrefixRange.matches(self, code: Code) -> Bool {
+  // The default matches every code, and a prefix of full length only the code that it spells.
+  claim if @length == 0 { result }
+  claim if @length == code_length { result == (@first <= code <= @last) }
+
+  @first <= code / ten_to_the(code_length - @length) <= @last
+}
+
+// Returns the lowest code that both ranges match with prefixes of the same length.
+pub fn PrefixRange.tie_with(self, other: PrefixRange) -> Code? {
+  claim if result is some(code) {
+    @length == other.length and @matches(code) and other.matches(code)
+  }
+
+  claim every code: Code {
+    if @length == other.length and @matches(code) and other.matches(code) {
+      result is some(lowest) and lowest <= code
+    }
+  }
+
+  if @length != other.length or @last < other.first or other.last < @first { return none }
+  max(@first, other.first) * ten_to_the(code_length - @length)
+}
+
+fn digits(number: Int, length: Length) -> Text {
+  if length == 0 { "" } else { number.zero_pad(length) }
+}
+
+pub fn code_text(code: Code) -> Text { digits(code, code_length) }
+pub fn PrefixRange.first_text(self) -> Text { digits(@first, @length) }
+pub fn PrefixRange.last_text(self) -> Text { digits(@last, @length) }
+
+pub PrefixRange is Shown {
+  fn text(self) -> Text {
+    if @first == @last { @first_text() } else { "{@first_text()}-{@last_text()}" }
+  }
+}
+
+pub PrefixRange is FromText {
+  misfit = "must be up to 5 digits, or a rising range of one length, such as 100-149"
+
+  fn read(text: Str) -> PrefixRange? {
+    (from, to) = text.cut('-')
+    if to is some(end) and (end.size != from.size or end.is_empty()) { return none }
+    length = try Length.of(from.size)
+    (first, last) = (try parse_digits(from), try parse_digits(to else from))
+    if not (0 <= first <= last < ten_to_the(length)) { return none }
+    PrefixRange { length, first, last }
+  }
+}
