@@ -1,0 +1,165 @@
+// The draft, which is the last approved plan with the open batch of edits applied to it. Nothing
+// here touches the database.
+import json { Json }
+import sql { Row }
+import ./plan { Chute, Entry, Plan, check_unambiguous, disagree, is_unambiguous }
+import ./postal { Code, PrefixRange }
+
+// Every write loads the whole draft, so its size has a limit.
+pub const max_entries = 50_000
+
+pub data Head is Json, Row {
+  revision: Size = 0,      // This rises with every edit, approval and discard.
+  last_version: Size = 0,  // This is 0 until the first approval.
+  batch_size: Size = 0,
+}
+
+pub data Draft { head: Head = Head {}, entries: Plan = Plan() }
+
+// An entry's id is the revision that added it, so no id is ever used twice.
+pub fn Draft.is_valid(self) -> Bool {
+  claim result == @is_sound()
+
+  @entries.all((id, _) => id <= @head.revision) and check_unambiguous(@entries)
+}
+
+spec fn Draft.is_sound(self) -> Bool {
+  (every id, _ in @entries { id <= @head.revision }) and is_unambiguous(@entries)
+}
+
+// ## Editing
+
+pub data NumberedEntry is Json, Row { id: Int, prefix: PrefixRange, chute: Chute }
+pub data EntryId { id: Int }
+
+pub type Edit = add(Entry) | replace(NumberedEntry) | remove(EntryId)
+pub Edit is Json { tag = :member("op") }
+
+// The entry that the edit takes out of the plan, if any.
+fn Edit.old_id(self) -> Int? {
+  match self {
+    :add(_) => none
+    :replace(entry) => entry.id
+    :remove(entry) => entry.id
+  }
+}
+
+// The entry that the edit puts in, if any.
+fn Edit.new_entry(self) -> Entry? {
+  match self {
+    :add(entry) => entry
+    :replace(entry) => Entry { prefix: entry.prefix, chute: entry.chute }
+    :remove(_) => none
+  }
+}
+
+// What an accepted edit did.
+pub data Change { revision: Int, entry_id: Int, before: Entry?, after: Entry? }
+
+// `code` would have two chutes, by the new entry and by this one.
+pub data Conflict { id: Int, entry: Entry, code: Code }
+
+pub type Refusal = ambiguous(Conflict) | no_such_entry | plan_full
+
+// Returns none if the edit is allowed.
+fn Draft.refusal(self, wanted: Edit) -> Refusal? {
+  spec is_missing = wanted.old_id() is some(id) and not @entries.has(id)
+  spec is_full = wanted is :add(_) and @entries.size >= max_entries
+
+  // Each refusal is for a true reason, and a conflict names an entry that really does conflict.
+  claim (result is some(:no_such_entry)) == is_missing
+  claim if result is some(:plan_full) { is_full }
+  claim if result is some(:ambiguous(conflict)) {
+    @entries.get(conflict.id) == conflict.entry
+      and wanted.old_id() != conflict.id
+      and wanted.new_entry() is some(new)
+      and disagree(new, conflict.entry, conflict.code)
+  }
+
+  claim if result is none and wanted.new_entry() is some(new) {
+    every id, entry in @entries {
+      wanted.old_id() == id or every code: Code { not disagree(new, entry, code) }
+    }
+  }
+
+  old_id = wanted.old_id()
+  if old_id is some(id) and not @entries.has(id) { return :no_such_entry }
+  new = try wanted.new_entry()
+  for id, entry in @entries {
+    if new.conflict_with(entry) is some(code) and old_id != id {
+      return :ambiguous(Conflict { id, entry, code })
+    }
+  }
+
+  if old_id is none and @entries.size >= max_entries { :plan_full } else { none }
+}
+
+fn Draft.apply(edit self, wanted: Edit) -> Change {
+  claim fails == ((old self).refusal(wanted) is not none)
+  claim if fails { identical(self, old self) }
+  claim if (old self).is_sound() { @is_sound() }
+
+  // It does just what was asked, to just one entry, and reports that truly.
+  claim if succeeds {
+    match wanted {
+      :add(new) => result.after == new and (result.before is none or not (old self).is_sound())
+      :replace(new) => result.entry_id == new.id
+        and result.after == Entry { prefix: new.prefix, chute: new.chute }
+      :remove(gone) => result.entry_id == gone.id and result.after is none
+    }
+  }
+
+  claim if succeeds {
+    result.before == (old @entries).get(result.entry_id)
+      and result.after == @entries.get(result.entry_id)
+  }
+
+  claim if succeeds {
+    every other: Int {
+      other == result.entry_id or @entries.get(other) == (old @entries).get(other)
+    }
+  }
+
+  claim if succeeds { @head.revision == old @head.revision + 1 }
+
+  if @refusal(wanted) is some(reason) { fail reason }
+  @head.revision += 1
+  @head.batch_size += 1
+
+  entry_id = wanted.old_id() else @head.revision
+  change = Change {
+    revision: @head.revision,
+    entry_id,
+    before: @entries.get(entry_id),
+    after: wanted.new_entry(),
+  }
+
+  if change.after is some(entry) {
+    @entries[entry_id] = entry
+  } else {
+    _ = @entries.swap_remove(entry_id)
+  }
+
+  change
+}
+
+// `index` counts a request's edits from 0.
+pub data RefusedEdit { index: Int, reason: Refusal }
+
+// Applies the edits in order. If one is refused, none of them is applied.
+pub fn Draft.apply_all(edit self, edits: [Edit]) -> List<Change> {
+  claim if fails { identical(self, old self) }
+  claim if (old self).is_sound() { @is_sound() }
+  claim if succeeds {
+    result.size == edits.size and @head.revision == old @head.revision + edits.size
+  }
+
+  var edited = copy self, changes = List<Change>()
+  for index, wanted in edits {
+    change = edited.apply(wanted) catch reason { fail RefusedEdit { index, reason } }
+    changes.push(change)
+  }
+
+  self = edited
+  changes
+}
