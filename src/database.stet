@@ -1,5 +1,7 @@
 // The tables.
 import server/db
+import server/db_group
+import server/idempotency_sql
 import server/session_sql
 
 pub type Migrations {}
@@ -17,6 +19,20 @@ pub Migrations is db.Schema {
           role text not null check (role in ('staff', 'supervisor')),
           password_hash text not null,
           is_closed boolean not null default false)
+        """,
+    ),
+    idempotency_sql.create_table,
+    db_group.create_table,
+    db.step(
+      "create_draft",
+      """
+        create table draft (
+          is_only_row boolean primary key default true check (is_only_row),
+          revision bigint not null,
+          last_version bigint not null,
+          batch_size bigint not null);
+        insert into draft (revision, last_version, batch_size) values (0, 0, 0);
+        create table draft_entry (id bigint primary key, prefix text not null, chute text not null)
         """,
     ),
   ]

@@ -11,11 +11,14 @@ import server/session_sql
 import ./account_routes
 import ./accounts { FirstSupervisor, Role }
 import ./database
+import ./draft_routes
+import ./refusals
 import ./sessions
 
 fn add_routes(edit router: http.Router<Text>) {
   sessions.add_routes(edit router)
   account_routes.add_routes(edit router)
+  draft_routes.add_routes(edit router)
   router.health("/healthz", () => true)
 }
 
@@ -38,7 +41,7 @@ fn main() {
   with Db = opened, session.Sessions = session_sql.in_db() {
     if first_supervisor is some(supervisor) { supervisor.add_if_new() }
     cores.each(config.core_count(port), _ => {
-      http.serve(host, port, http_config, sessions.identify, http.json_errors, add_routes)
+      http.serve(host, port, http_config, sessions.identify, refusals.respond, add_routes)
     })
   }
 }

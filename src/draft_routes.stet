@@ -1,0 +1,38 @@
+// Staff read and edit the draft.
+import json { Json }
+import server/db { Page, Tx }
+import server/http { SignedIn }
+import server/owned
+import server/verbs { Verbs }
+import ./draft { Edit, Head, NumberedEntry }
+import ./draft_store
+import ./refusals
+
+// A request that loads a whole plan, at its largest, needs more than the usual limits.
+pub const whole_plan = http.Options { max_body: 262_144, cpu: 5s }
+
+pub fn add_routes(edit router: http.Router<Text>) {
+  router.query("GET /draft", show)
+  router.read("GET /draft/entries", list_entries)
+  router.with(whole_plan, group => group.change("POST /draft/edits", apply_edits))
+}
+
+pub type Paging = owned.Wanted<1000>
+
+fn show(_: SignedIn<Text>, edit tx: Tx) -> Head { draft_store.head(edit tx) }
+
+fn list_entries(_: SignedIn<Text>, paging: Paging) -> Page<NumberedEntry> {
+  db.page<NumberedEntry>(draft_store.entries(), "id", paging.page())
+}
+
+type EditList = List<Edit> where 1 <= it.size <= 1000, "must have 1 to 1000 edits"
+data NewEdits is Json { edits: EditList }
+data Applied is Json { revision: Int, entry_ids: List<Int> }
+
+fn apply_edits(_: SignedIn<Text>, edit tx: Tx, new: NewEdits) -> Applied {
+  (changes, saved) = draft_store.update(edit tx, whole => {
+    whole.apply_all(new.edits) catch refused { fail refusals.of_edit(refused) }
+  })
+
+  Applied { revision: saved.head.revision, entry_ids: changes.map(change => change.entry_id) }
+}

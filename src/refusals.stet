@@ -1,0 +1,59 @@
+// How a refusal is put to the caller.
+import error
+import json { Json }
+import server/http
+import ./draft { NumberedEntry, RefusedEdit }
+import ./postal
+
+// This extends the usual body of an error.
+data EditError is Json {
+  error: Text,
+  code: Text,
+  edit_index: Int,
+  conflicts_with: NumberedEntry? = none,
+  postal_code: Text? = none,
+}
+
+fn describe(refused: RefusedEdit) -> EditError {
+  edit_index = refused.index
+  match refused.reason {
+    :ambiguous(conflict) => {
+      (prefix, chute) = (conflict.entry.prefix, conflict.entry.chute)
+      postal_code = postal.code_text(conflict.code)
+      name = if prefix.length == 0 { "the default" } else { "{prefix}" }
+      EditError {
+        error: "Entry {conflict.id} ({name}) already matches {postal_code}, with chute {chute}.",
+        code: "ambiguous",
+        edit_index,
+        conflicts_with: NumberedEntry { id: conflict.id, prefix, chute },
+        postal_code,
+      }
+    }
+    :no_such_entry => EditError {
+      error: "The draft has no such entry.",
+      code: "no_such_entry",
+      edit_index,
+    }
+    :plan_full => EditError {
+      error: "A plan can have {draft.max_entries} entries.",
+      code: "plan_full",
+      edit_index,
+    }
+  }
+}
+
+const whole_body: Str = "body"
+
+pub fn of_edit(refused: RefusedEdit) -> error.Error {
+  body = json.encode(describe(refused))
+  error.with_attachment(error.conflict("an edit was refused"), whole_body, body.into_bytes())
+}
+
+// Makes the response for every failure.
+pub fn respond(request: http.Request, failure: error.Error) -> http.Response {
+  for (name, body) in failure.attachments() {
+    if name == whole_body { return http.json(failure.status, body.utf8_lossy()) }
+  }
+
+  http.json_errors(request, failure)
+}
