@@ -35,5 +35,21 @@ pub Migrations is db.Schema {
         create table draft_entry (id bigint primary key, prefix text not null, chute text not null)
         """,
     ),
+    db.step(
+      "create_plan_edit",
+      """
+        create table plan_edit (
+          revision bigint primary key,
+          version bigint not null,
+          entry_id bigint not null,
+          old_prefix text,
+          old_chute text,
+          new_prefix text,
+          new_chute text,
+          edited_by text not null references account,
+          edited_at timestamptz not null);
+        create index plan_edit_by_version on plan_edit (version, revision)
+        """,
+    ),
   ]
 }

@@ -14,6 +14,8 @@ pub data Head is Json, Row {
   batch_size: Size = 0,
 }
 
+pub fn Head.next_version(self) -> Size { @last_version + 1 }
+
 pub data Draft { head: Head = Head {}, entries: Plan = Plan() }
 
 // An entry's id is the revision that added it, so no id is ever used twice.

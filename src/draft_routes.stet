@@ -4,6 +4,7 @@ import server/db { Page, Tx }
 import server/http { SignedIn }
 import server/owned
 import server/verbs { Verbs }
+import ./batches { LoggedEdit }
 import ./draft { Edit, Head, NumberedEntry }
 import ./draft_store
 import ./refusals
@@ -14,6 +15,7 @@ pub const whole_plan = http.Options { max_body: 262_144, cpu: 5s }
 pub fn add_routes(edit router: http.Router<Text>) {
   router.query("GET /draft", show)
   router.read("GET /draft/entries", list_entries)
+  router.query("GET /draft/edits", show_batch)
   router.with(whole_plan, group => group.change("POST /draft/edits", apply_edits))
 }
 
@@ -25,14 +27,24 @@ fn list_entries(_: SignedIn<Text>, paging: Paging) -> Page<NumberedEntry> {
   db.page<NumberedEntry>(draft_store.entries(), "id", paging.page())
 }
 
+// The revision is read along with the edits, so approving it approves just those.
+data OpenBatch is Json { revision: Int, items: List<LoggedEdit>, next: Text? }
+
+fn show_batch(_: SignedIn<Text>, edit tx: Tx, paging: Paging) -> OpenBatch {
+  head = draft_store.head(edit tx)
+  page = batches.list(edit tx, head.next_version(), paging.page())
+  OpenBatch { revision: head.revision, items: page.items, next: page.next }
+}
+
 type EditList = List<Edit> where 1 <= it.size <= 1000, "must have 1 to 1000 edits"
 data NewEdits is Json { edits: EditList }
 data Applied is Json { revision: Int, entry_ids: List<Int> }
 
-fn apply_edits(_: SignedIn<Text>, edit tx: Tx, new: NewEdits) -> Applied {
+fn apply_edits(editor: SignedIn<Text>, edit tx: Tx, new: NewEdits) -> Applied {
   (changes, saved) = draft_store.update(edit tx, whole => {
     whole.apply_all(new.edits) catch refused { fail refusals.of_edit(refused) }
   })
 
+  batches.record(edit tx, editor, saved.head.next_version(), changes)
   Applied { revision: saved.head.revision, entry_ids: changes.map(change => change.entry_id) }
 }

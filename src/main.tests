@@ -180,7 +180,7 @@ fn send(client: TestClient, edits: [Text]) -> Reply {
 fn apply(client: TestClient, edits: [Text]) -> Int { send(client, edits).int_at("revision") }
 
 fn draft_state(client: TestClient) -> List<Text> {
-  ["/draft", "/draft/entries"].map(path => client.get(path).body)
+  ["/draft", "/draft/entries", "/draft/edits"].map(path => client.get(path).body)
 }
 
 test "staff add, replace and remove entries, which outlast a restart" {
@@ -259,5 +259,22 @@ test "a retry doesn't apply its edits twice, even if a reply is lost" {
     _ = simulate(only: [:lost_reply], () => send(sue, [add("1", "A")]))
     expect apply(sue, [add("1", "A")]) == 1
     expect sue.get("/draft/entries").int_at("items.size") == 1
+  })
+}
+
+test "the open batch shows who made each edit, and what it did" {
+  with_server(() => {
+    (sue, ann) = sue_and_ann()
+    _ = apply(ann, [add("", "A")])
+    _ = apply(sue, [put(1, "10-19", "B"), remove(1)])
+
+    batch = ann.get("/draft/edits")
+    expect batch.int_at("revision") == 3 and batch.int_at("items.size") == 3
+    expect batch.contains(`"entry_id":1,"new_prefix":"","new_chute":"A","edited_by":"ann"`)
+    expect batch.contains(`"old_prefix":"","old_chute":"A","new_prefix":"10-19","new_chute":"B"`)
+    expect batch.contains(`"old_prefix":"10-19","old_chute":"B","edited_by":"sue"`)
+
+    next = ann.get("/draft/edits?limit=2").text_at("next")
+    expect ann.get("/draft/edits?after={next}").int_at("items.0.revision") == 3
   })
 }

@@ -1,0 +1,47 @@
+// Who made each edit, and what it did. A batch is known by the version that it makes, so the open
+// one is that of the version after the last.
+import json { Json }
+import sql { Row }
+import server/db { Page, PageRequest, Tx }
+import server/http { SignedIn }
+import server/tables
+import ./draft { Change }
+import ./plan { Chute }
+import ./postal { PrefixRange }
+
+type Edits {}
+Edits is tables.Shared { name = "plan_edit" }
+
+// An added entry has nothing old, and a removed one nothing new.
+pub data LoggedEdit is Json, Row {
+  revision: Int,
+  version: Int,
+  entry_id: Int,
+  old_prefix: PrefixRange?,
+  old_chute: Chute?,
+  new_prefix: PrefixRange?,
+  new_chute: Chute?,
+  edited_by: Text,
+  edited_at: Moment,
+}
+
+pub fn record(edit tx: Tx, editor: SignedIn<Text>, version: Int, changes: [Change]) {
+  now = Clock.now()
+  logged = changes.map(change => LoggedEdit {
+    revision: change.revision,
+    version,
+    entry_id: change.entry_id,
+    old_prefix: change.before?.prefix,
+    old_chute: change.before?.chute,
+    new_prefix: change.after?.prefix,
+    new_chute: change.after?.chute,
+    edited_by: editor.id,
+    edited_at: now,
+  })
+
+  _ = tx.insert_all(Edits.rows(), logged)
+}
+
+pub fn list(edit tx: Tx, version: Int, wanted: PageRequest) -> Page<LoggedEdit> {
+  tx.page<LoggedEdit>(Edits.rows().where("version = {version}"), "revision", wanted)
+}
