@@ -2,8 +2,8 @@
 // here touches the database.
 import json { Json }
 import sql { Row }
-import ./plan { Chute, Entry, Plan, check_unambiguous, disagree, is_unambiguous }
-import ./postal { Code, PrefixRange }
+import ./plan { Entry, NumberedEntry, Plan, check_unambiguous, disagree, is_unambiguous }
+import ./postal { Code }
 
 // Every write loads the whole draft, so its size has a limit.
 pub const max_entries = 50_000
@@ -31,7 +31,6 @@ spec fn Draft.is_sound(self) -> Bool {
 
 // ## Editing
 
-pub data NumberedEntry is Json, Row { id: Int, prefix: PrefixRange, chute: Chute }
 pub data EntryId { id: Int }
 
 pub type Edit = add(Entry) | replace(NumberedEntry) | remove(EntryId)

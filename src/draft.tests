@@ -1,4 +1,5 @@
 import ./plan { deciding_id }
+import ./postal { PrefixRange }
 
 fn entry(prefix: Str, chute: Str) -> Entry {
   Entry { prefix: PrefixRange.read(prefix) else panic("it's a range"), chute }

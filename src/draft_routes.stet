@@ -5,8 +5,9 @@ import server/http { SignedIn }
 import server/owned
 import server/verbs { Verbs }
 import ./batches { LoggedEdit }
-import ./draft { Edit, Head, NumberedEntry }
+import ./draft { Edit, Head }
 import ./draft_store
+import ./plan { NumberedEntry }
 import ./refusals
 
 // A request that loads a whole plan, at its largest, needs more than the usual limits.

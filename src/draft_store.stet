@@ -6,6 +6,7 @@ import server/db_group
 import server/row
 import server/tables as sql_tables
 import ./draft { Draft, Head }
+import ./plan { NumberedEntry, Plan }
 
 type Heads {}
 Heads is sql_tables.Shared { name = "draft" }
@@ -30,3 +31,7 @@ pub fn update<T: Owned>(
 pub fn head(edit tx: Tx) -> Head { row.required(tx.one<Head>("select * from {Heads.rows()}")) }
 
 pub fn entries() -> sql.Rows<Entries> { Entries.rows().read_only() }
+
+pub fn read_plan(edit tx: Tx) -> Plan {
+  plan.from_rows(tx.all<NumberedEntry>("select * from {Entries.rows()}"))
+}

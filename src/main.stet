@@ -12,6 +12,7 @@ import ./account_routes
 import ./accounts { FirstSupervisor, Role }
 import ./database
 import ./draft_routes
+import ./lookups
 import ./refusals
 import ./sessions
 
@@ -19,6 +20,7 @@ fn add_routes(edit router: http.Router<Text>) {
   sessions.add_routes(edit router)
   account_routes.add_routes(edit router)
   draft_routes.add_routes(edit router)
+  lookups.add_routes(edit router)
   router.health("/healthz", () => true)
 }
 

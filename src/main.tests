@@ -278,3 +278,20 @@ test "the open batch shows who made each edit, and what it did" {
     expect ann.get("/draft/edits?after={next}").int_at("items.0.revision") == 3
   })
 }
+
+test "a typed code shows its chute in the draft, and the entry that decides it" {
+  with_server(() => {
+    (_, ann) = sue_and_ann()
+    _ = apply(ann, [add("01-04", "B"), add("01234", "C")])
+    expect ann.get("/draft/codes/01235").body
+      == `{"postal_code":"01235","chute":"B","entry":{"id":1,"prefix":"01-04","chute":"B"}}`
+    expect ann.get("/draft/codes/01234").text_at("chute") == "C"
+    expect ann.get("/draft/codes/12340").text_at("code") == "no_entry"
+
+    _ = apply(ann, [add("", "A")])
+    expect ann.get("/draft/codes/12340").int_at("entry.id") == 3
+    for typed in ["1234", "123456", "1234x"] {
+      expect ann.get("/draft/codes/{typed}").status() == 400
+    }
+  })
+}

@@ -13,6 +13,17 @@ pub data Entry is Json, Row { prefix: PrefixRange, chute: Chute }
 // The keys are the entries' ids, which rise as entries are added.
 pub type Plan = Map<Int, Entry>
 
+// An entry as it's stored and shown.
+pub data NumberedEntry is Json, Row { id: Int, prefix: PrefixRange, chute: Chute }
+
+pub fn Entry.numbered(self, id: Int) -> NumberedEntry {
+  NumberedEntry { id, prefix: @prefix, chute: @chute }
+}
+
+pub fn from_rows(rows: [NumberedEntry]) -> Plan {
+  Map.of(rows, row => (row.id, Entry { prefix: row.prefix, chute: row.chute }))
+}
+
 // ## Ambiguity
 
 pub spec fn disagree(a: Entry, b: Entry, code: Code) -> Bool {

@@ -2,7 +2,8 @@
 import error
 import json { Json }
 import server/http
-import ./draft { NumberedEntry, RefusedEdit }
+import ./draft { RefusedEdit }
+import ./plan { NumberedEntry }
 import ./postal
 
 // This extends the usual body of an error.
@@ -25,7 +26,7 @@ fn describe(refused: RefusedEdit) -> EditError {
         error: "Entry {conflict.id} ({name}) already matches {postal_code}, with chute {chute}.",
         code: "ambiguous",
         edit_index,
-        conflicts_with: NumberedEntry { id: conflict.id, prefix, chute },
+        conflicts_with: conflict.entry.numbered(conflict.id),
         postal_code,
       }
     }

@@ -1,0 +1,31 @@
+// Staff type a postal code, to see which chute it reaches and which entry decides that.
+import error
+import json { Json }
+import server/db { Tx }
+import server/http { SignedIn }
+import server/verbs { Verbs }
+import ./draft_routes
+import ./draft_store
+import ./plan { Chute, NumberedEntry, Plan, deciding_id }
+import ./postal
+
+pub fn add_routes(edit router: http.Router<Text>) {
+  router.with(draft_routes.whole_plan, group => {
+    group.query("GET /draft/codes/:code", look_up_in_draft)
+  })
+}
+
+data Routing is Json { postal_code: Text, chute: Chute, entry: NumberedEntry }
+
+// The whole plan is passed in, so that SQL needs no second copy of the rule for what matches.
+fn route(entries: Plan, typed: Str) -> Routing {
+  code = postal.parse_code(typed)
+    else fail error.bad_request("A postal code has {postal.code_length} digits.")
+  id = deciding_id(entries, code)
+    else fail error.new(404, "No entry matches that code.", code: "no_entry")
+  Routing { postal_code: typed, chute: entries[id].chute, entry: entries[id].numbered(id) }
+}
+
+fn look_up_in_draft(_: SignedIn<Text>, edit tx: Tx, code: Str) -> Routing {
+  route(draft_store.read_plan(edit tx), code)
+}
