@@ -6,6 +6,6 @@ limits src/main.stet
   may connect to $DATABASE_URL
 
   // Each table is private to the module that keeps its rules.
-  only src/accounts, src/batches, src/draft_store may use server/tables
+  only src/accounts, src/batches, src/draft_store, src/versions may use server/tables
   only src/draft_store may use db.unchecked
   nobody may use other opt-outs

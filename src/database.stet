@@ -1,6 +1,7 @@
 // The tables.
 import server/db
 import server/db_group
+import server/db_rules
 import server/idempotency_sql
 import server/session_sql
 
@@ -51,5 +52,25 @@ pub Migrations is db.Schema {
         create index plan_edit_by_version on plan_edit (version, revision)
         """,
     ),
+    db.step(
+      "create_version",
+      """
+        create table version (
+          number bigint primary key,
+          entry_count bigint not null,
+          approved_by text not null references account,
+          approved_at timestamptz not null);
+        create table version_entry (
+          version bigint not null references version,
+          id bigint not null,
+          prefix text not null,
+          chute text not null,
+          primary key (version, id))
+        """,
+    ),
+    db_rules.on_update("version_is_final", "version", "false"),
+    db_rules.on_delete("version_is_kept", "version", "false"),
+    db_rules.on_update("version_entry_is_final", "version_entry", "false"),
+    db_rules.on_delete("version_entry_is_kept", "version_entry", "false"),
   ]
 }

@@ -2,7 +2,9 @@
 // here touches the database.
 import json { Json }
 import sql { Row }
-import ./plan { Entry, NumberedEntry, Plan, check_unambiguous, disagree, is_unambiguous }
+import ./plan {
+  Entry, NumberedEntry, Plan, check_unambiguous, disagree, has_default, is_unambiguous,
+}
 import ./postal { Code }
 
 // Every write loads the whole draft, so its size has a limit.
@@ -163,4 +165,38 @@ pub fn Draft.apply_all(edit self, edits: [Edit]) -> List<Change> {
 
   self = edited
   changes
+}
+
+// ## Deciding on the batch
+// `seen` is the revision that the supervisor looked at.
+
+pub type Undecided = batch_changed | batch_empty | no_default
+
+fn Draft.check_batch(self, seen: Int) {
+  if seen != @head.revision { fail Undecided.batch_changed }
+  if @head.batch_size == 0 { fail Undecided.batch_empty }
+}
+
+// Makes the draft's entries the next version, and begins a new batch.
+pub fn Draft.approve(edit self, seen: Int) {
+  claim succeeds
+    == (seen == old @head.revision and old @head.batch_size > 0 and has_default(@entries))
+  claim if fails { identical(self, old self) }
+  claim identical(@entries, old @entries)
+  claim if succeeds {
+    @head.last_version == old @head.last_version + 1 and @head.batch_size == 0
+  }
+
+  claim if (old self).is_sound() { @is_sound() }
+
+  // The sorter never gets a plan that leaves a parcel with nowhere to go.
+  claim if succeeds {
+    every code: Code {
+      any _, entry in @entries { entry.prefix.matches(code) }
+    }
+  }
+
+  @check_batch(seen)
+  if not has_default(@entries) { fail Undecided.no_default }
+  @head = Head { revision: @head.revision + 1, last_version: @head.next_version() }
 }

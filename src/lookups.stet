@@ -8,14 +8,16 @@ import ./draft_routes
 import ./draft_store
 import ./plan { Chute, NumberedEntry, Plan, deciding_id }
 import ./postal
+import ./versions
 
 pub fn add_routes(edit router: http.Router<Text>) {
   router.with(draft_routes.whole_plan, group => {
     group.query("GET /draft/codes/:code", look_up_in_draft)
+    group.query("GET /versions/:version/codes/:code", look_up_in_version)
   })
 }
 
-data Routing is Json { postal_code: Text, chute: Chute, entry: NumberedEntry }
+data Routing is Json { postal_code: Text, chute: Chute, entry: NumberedEntry, version: Int? = none }
 
 // The whole plan is passed in, so that SQL needs no second copy of the rule for what matches.
 fn route(entries: Plan, typed: Str) -> Routing {
@@ -28,4 +30,9 @@ fn route(entries: Plan, typed: Str) -> Routing {
 
 fn look_up_in_draft(_: SignedIn<Text>, edit tx: Tx, code: Str) -> Routing {
   route(draft_store.read_plan(edit tx), code)
+}
+
+fn look_up_in_version(_: SignedIn<Text>, edit tx: Tx, version: Str, code: Str) -> Routing {
+  number = versions.find(edit tx, version).number
+  Routing { ..route(versions.read_plan(edit tx, number), code), version: number }
 }

@@ -15,11 +15,13 @@ import ./draft_routes
 import ./lookups
 import ./refusals
 import ./sessions
+import ./version_routes
 
 fn add_routes(edit router: http.Router<Text>) {
   sessions.add_routes(edit router)
   account_routes.add_routes(edit router)
   draft_routes.add_routes(edit router)
+  version_routes.add_routes(edit router)
   lookups.add_routes(edit router)
   router.health("/healthz", () => true)
 }

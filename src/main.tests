@@ -1,9 +1,10 @@
 // These tests run the real server beside an empty database, on a simulated network and clock.
+import error
 import json
 import keys { FakeKeys }
 import tasks
 import server/db { Schema }
-import server/scenarios { Reply, TestClient, anonymous, as_user, kill, start, wait }
+import server/scenarios { Reply, TestClient, anonymous, as_user, becomes_true, kill, start, wait }
 import server/test_db
 
 with scenarios
@@ -292,6 +293,107 @@ test "a typed code shows its chute in the draft, and the entry that decides it" 
     expect ann.get("/draft/codes/12340").int_at("entry.id") == 3
     for typed in ["1234", "123456", "1234x"] {
       expect ann.get("/draft/codes/{typed}").status() == 400
+    }
+  })
+}
+
+// ## Versions
+
+fn approve(client: TestClient, revision: Int) -> Reply {
+  client.post("/draft/approve", json.object().put("revision", revision).finish())
+}
+
+// Applies the edits and approves them. Returns the new version's number.
+fn publish(supervisor: TestClient, edits: [Text]) -> Int {
+  approve(supervisor, apply(supervisor, edits)).int_at("last_version")
+}
+
+test "each approved batch becomes the next version, and later edits leave it alone" {
+  with_server(() => {
+    (sue, ann) = sue_and_ann()
+    revision = apply(ann, [add("", "A"), add("1", "B")])
+    expect ann.get("/versions/latest").status() == 404
+    expect approve(sue, revision).body == `{"revision":3,"last_version":1,"batch_size":0}`
+    expect ann.get("/draft/edits").int_at("items.size") == 0
+
+    revision_after = apply(ann, [put(2, "1", "C")])
+    expect ann.get("/draft/codes/10000").text_at("chute") == "C"
+    expect ann.get("/versions/latest/codes/10000").body
+      == `{"postal_code":"10000","chute":"B","entry":{"id":2,"prefix":"1","chute":"B"},"version":1}`
+
+    expect approve(sue, revision_after).int_at("last_version") == 2
+    expect ann.get("/versions/latest/codes/10000").text_at("chute") == "C"
+    expect ann.get("/versions/1/codes/10000").text_at("chute") == "B"
+    expect ann.get("/versions/1").contains(`{"number":1,"entry_count":2,"approved_by":"sue"`)
+    expect ann.get("/versions").int_at("items.0.number") == 2
+    expect ann.get("/versions/1/edits").int_at("items.size") == 2
+    expect ann.get("/versions/2/edits").int_at("items.size") == 1
+    for name in ["0", "3", "x"] { expect ann.get("/versions/{name}/edits").status() == 404 }
+  })
+}
+
+test "an approval needs a supervisor, a batch that they've seen, and a default" {
+  with_server(() => {
+    (sue, ann) = sue_and_ann()
+    expect approve(sue, 0).text_at("code") == "batch_empty"
+    expect approve(sue, apply(ann, [add("1", "B")])).text_at("code") == "no_default"
+
+    seen = apply(ann, [add("", "A")])
+    expect approve(ann, seen).status() == 403
+    _ = apply(ann, [add("2", "UNSEEN")])
+    before = draft_state(sue)
+    expect approve(sue, seen).text_at("code") == "batch_changed"
+    expect draft_state(sue) == before and sue.get("/versions").int_at("items.size") == 0
+  })
+}
+
+test "approvals that race an edit make one version at most, with only what was seen" {
+  with_server(() => {
+    (sue, ann) = sue_and_ann()
+    seen = apply(ann, [add("", "A")])
+    (edit_at, head_start) = (each(0..3), each(0ms, 50ms))
+    statuses = tasks.map_index(3, i => {
+      if i != edit_at { return approve(sue, seen).status() }
+      wait(head_start)
+      send(ann, [add("1", "UNSEEN")]).status()
+    })
+
+    approvals = statuses.count(status => status == 201)
+    expect statuses[edit_at] == 200 and approvals <= 1
+    expect statuses.count(status => status == 409) == 2 - approvals
+    expect test_db.rows("select chute from version_entry").size == approvals
+    expect ann.get("/draft/edits").int_at("items.size") == 2 - approvals
+  })
+}
+
+test "an approval is saved whole or not at all, whatever fails" {
+  set_time_limit(5m)
+  with_server(() => {
+    sue = sign_in("sue")
+    seen = apply(sue, [add("", "A"), add("1", "B")])
+    first = simulate(() => approve(sue, seen))
+    expect becomes_true(5m, () => sue.get("/draft").end is :status(200))
+
+    again = approve(sue, seen).status()
+    expect again == 409 or (again == 201 and first.end is not :status(201))
+    expect sue.get("/draft").body == `{"revision":3,"last_version":1,"batch_size":0}`
+    expect sue.get("/versions/latest/codes/10000").text_at("chute") == "B"
+    expect sue.get("/versions").int_at("items.size") == 1
+  })
+}
+
+test "the database refuses to change a version" {
+  with_server(() => {
+    _ = publish(sign_in("sue"), [add("", "A")])
+    with db.Pool = db.new_pool(), db.Db = test_db.of_scene() {
+      expect db.execute("update version_entry set chute = 'B'") fails error.Error {
+        status: 500,
+        ..,
+      }
+
+      expect db.execute("delete from version_entry") fails error.Error { status: 500, .. }
+      expect db.execute("update version set entry_count = 9") fails error.Error { status: 500, .. }
+      expect db.execute("update draft_entry set chute = 'B'") == 1
     }
   })
 }

@@ -2,7 +2,7 @@
 import error
 import json { Json }
 import server/http
-import ./draft { RefusedEdit }
+import ./draft { RefusedEdit, Undecided }
 import ./plan { NumberedEntry }
 import ./postal
 
@@ -48,6 +48,18 @@ const whole_body: Str = "body"
 pub fn of_edit(refused: RefusedEdit) -> error.Error {
   body = json.encode(describe(refused))
   error.with_attachment(error.conflict("an edit was refused"), whole_body, body.into_bytes())
+}
+
+pub fn of_decision(reason: Undecided) -> error.Error {
+  match reason {
+    :batch_changed => error.conflict(
+      "The draft isn't at that revision. Look at its edits again.",
+      code: "batch_changed",
+    )
+    :batch_empty => error.conflict("The batch has no edits.", code: "batch_empty")
+    :no_default =>
+      error.conflict("The plan needs a default entry, whose prefix is empty.", code: "no_default")
+  }
 }
 
 // Makes the response for every failure.

@@ -1,0 +1,39 @@
+// Supervisors decide on the open batch, and anyone who's signed in reads the versions.
+import json { Json }
+import server/db { Page, Tx }
+import server/http { Created, SignedIn }
+import server/verbs { Verbs }
+import ./accounts { Supervisor }
+import ./batches { LoggedEdit }
+import ./draft { Head }
+import ./draft_routes { Paging }
+import ./draft_store
+import ./refusals
+import ./versions { Version }
+
+pub fn add_routes(edit router: http.Router<Text>) {
+  router.read("GET /versions", list)
+  router.query("GET /versions/:version", show)
+  router.query("GET /versions/:version/edits", show_batch)
+  router.with(draft_routes.whole_plan, group => { group.change("POST /draft/approve", approve) })
+}
+
+data Seen is Json { revision: Int }
+
+fn approve(supervisor: Supervisor, edit tx: Tx, seen: Seen) -> Created<Head> {
+  (_, approved) = draft_store.update(edit tx, whole => {
+    whole.approve(seen.revision) catch reason { fail refusals.of_decision(reason) }
+  })
+
+  versions.add(edit tx, supervisor, approved)
+  Created(approved.head)
+}
+
+fn list(_: SignedIn<Text>, paging: Paging) -> Page<Version> { versions.list(paging.page()) }
+
+fn show(_: SignedIn<Text>, edit tx: Tx, version: Str) -> Version { versions.find(edit tx, version) }
+
+fn show_batch(_: SignedIn<Text>, edit tx: Tx, version: Str, paging: Paging) -> Page<LoggedEdit> {
+  found = versions.find(edit tx, version)
+  batches.list(edit tx, found.number, paging.page())
+}

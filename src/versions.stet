@@ -1,0 +1,58 @@
+// The approved plans. Each has its own copy of the entries, which the database won't let change.
+import error
+import json { Json }
+import sql { Row }
+import server/db { Page, PageRequest, Tx }
+import server/tables
+import ./accounts { Supervisor }
+import ./draft { Draft }
+import ./plan { NumberedEntry, Plan }
+
+pub data Version is Json, Row {
+  number: Int,
+  entry_count: Int,
+  approved_by: Text,
+  approved_at: Moment,
+}
+
+type Versions {}
+Versions is tables.Shared { name = "version" }
+
+type Entries {}
+Entries is tables.Shared { name = "version_entry" }
+
+data EntryRow is Row { version: Int, entry: NumberedEntry }
+
+// `approved` is the draft as its approval left it.
+pub fn add(edit tx: Tx, supervisor: Supervisor, approved: Draft) {
+  number = approved.head.last_version
+  tx.insert(Versions.rows(), Version {
+    number,
+    entry_count: approved.entries.size,
+    approved_by: supervisor.id,
+    approved_at: Clock.now(),
+  })
+
+  rows =
+    approved.entries.map((id, entry) => EntryRow { version: number, entry: entry.numbered(id) })
+  _ = tx.insert_all(Entries.rows(), rows)
+}
+
+// `name` is a number, or "latest". Fails with 404 if there's no such version.
+pub fn find(edit tx: Tx, name: Str) -> Version {
+  if name == "latest" {
+    return tx.one<Version>("select * from {Versions.rows()} order by number desc limit 1")
+      else fail error.not_found("No plan has been approved yet.")
+  }
+
+  number = error.found(name.to_int())
+  error.found(tx.one<Version>("select * from {Versions.rows()} where number = {number}"))
+}
+
+pub fn list(wanted: PageRequest) -> Page<Version> {
+  db.page<Version>(Versions.rows(), "number desc", wanted)
+}
+
+pub fn read_plan(edit tx: Tx, number: Int) -> Plan {
+  plan.from_rows(tx.all<NumberedEntry>("select * from {Entries.rows()} where version = {number}"))
+}
