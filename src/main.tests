@@ -397,3 +397,20 @@ test "the database refuses to change a version" {
     }
   })
 }
+
+test "the sorter's file has a version's entries, longest first, and nothing that's unapproved" {
+  with_server(() => {
+    sue = sign_in("sue")
+    expect sue.get("/versions/latest/plan.csv").status() == 404
+    _ = publish(sue, [add("", "MANUAL"), add("01-04", "B"), add("01234", "C")])
+    _ = publish(sue, [remove(3)])
+    _ = apply(sue, [add("9", "UNAPPROVED")])
+
+    header = "entry,first_prefix,last_prefix,chute\r\n"
+    expect sue.get("/versions/1/plan.csv").body
+      == header + "3,01234,01234,C\r\n2,01,04,B\r\n1,,,MANUAL\r\n"
+    latest = sue.get("/versions/latest/plan.csv")
+    expect latest.body == header + "2,01,04,B\r\n1,,,MANUAL\r\n"
+    expect latest.header("content-disposition").contains("sort-plan-2.csv")
+  })
+}

@@ -2,6 +2,7 @@
 import json { Json }
 import server/db { Page, Tx }
 import server/http { Created, SignedIn }
+import server/sheets
 import server/verbs { Verbs }
 import ./accounts { Supervisor }
 import ./batches { LoggedEdit }
@@ -9,13 +10,17 @@ import ./draft { Head }
 import ./draft_routes { Paging }
 import ./draft_store
 import ./refusals
+import ./sorter_file
 import ./versions { Version }
 
 pub fn add_routes(edit router: http.Router<Text>) {
   router.read("GET /versions", list)
   router.query("GET /versions/:version", show)
   router.query("GET /versions/:version/edits", show_batch)
-  router.with(draft_routes.whole_plan, group => { group.change("POST /draft/approve", approve) })
+  router.with(draft_routes.whole_plan, group => {
+    group.change("POST /draft/approve", approve)
+    group.query("GET /versions/:version/plan.csv", download)
+  })
 }
 
 data Seen is Json { revision: Int }
@@ -36,4 +41,9 @@ fn show(_: SignedIn<Text>, edit tx: Tx, version: Str) -> Version { versions.find
 fn show_batch(_: SignedIn<Text>, edit tx: Tx, version: Str, paging: Paging) -> Page<LoggedEdit> {
   found = versions.find(edit tx, version)
   batches.list(edit tx, found.number, paging.page())
+}
+
+fn download(_: SignedIn<Text>, edit tx: Tx, version: Str) -> http.Response {
+  number = versions.find(edit tx, version).number
+  sheets.download("sort-plan-{number}.csv", sorter_file.write(versions.read_plan(edit tx, number)))
 }
