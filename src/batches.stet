@@ -5,7 +5,8 @@ import sql { Row }
 import server/db { Page, PageRequest, Tx }
 import server/http { SignedIn }
 import server/tables
-import ./draft { Change }
+import ./accounts { Supervisor }
+import ./draft { Change, Head }
 import ./plan { Chute }
 import ./postal { PrefixRange }
 
@@ -44,4 +45,8 @@ pub fn record(edit tx: Tx, editor: SignedIn<Text>, version: Int, changes: [Chang
 
 pub fn list(edit tx: Tx, version: Int, wanted: PageRequest) -> Page<LoggedEdit> {
   tx.page<LoggedEdit>(Edits.rows().where("version = {version}"), "revision", wanted)
+}
+
+pub fn delete_open(edit tx: Tx, _: Supervisor, head: Head) {
+  tx.execute("delete from {Edits.rows()} where version = {head.next_version()}")
 }

@@ -200,3 +200,15 @@ pub fn Draft.approve(edit self, seen: Int) {
   if not has_default(@entries) { fail Undecided.no_default }
   @head = Head { revision: @head.revision + 1, last_version: @head.next_version() }
 }
+
+// Drops the batch. `approved` is the last version's plan, or an empty one if there's none yet.
+pub fn Draft.discard(edit self, seen: Int, approved: Plan) {
+  claim succeeds == (seen == old @head.revision and old @head.batch_size > 0)
+  claim if fails { identical(self, old self) }
+  claim if succeeds { identical(@entries, approved) and @head.batch_size == 0 }
+  claim @head.last_version == old @head.last_version
+
+  @check_batch(seen)
+  @head = Head { revision: @head.revision + 1, last_version: @head.last_version }
+  @entries = approved
+}

@@ -414,3 +414,44 @@ test "the sorter's file has a version's entries, longest first, and nothing that
     expect latest.header("content-disposition").contains("sort-plan-2.csv")
   })
 }
+
+fn discard(client: TestClient, revision: Int) -> Reply {
+  client.post("/draft/discard", json.object().put("revision", revision).finish())
+}
+
+test "a supervisor discards a batch, and the draft goes back to the last version" {
+  with_server(() => {
+    (sue, ann) = sue_and_ann()
+    expect discard(sue, apply(ann, [add("5", "EARLY")])).status() == 200
+    expect ann.get("/draft/entries").int_at("items.size") == 0
+
+    _ = publish(sue, [add("", "A"), add("1", "B")])
+    approved = ann.get("/draft/entries").body
+    seen = apply(ann, [remove(4), put(3, "", "C"), add("1", "D")])
+    expect discard(ann, seen).status() == 403
+    expect discard(sue, seen - 1).text_at("code") == "batch_changed"
+    expect discard(sue, seen).body == `{"revision":9,"last_version":1,"batch_size":0}`
+
+    expect ann.get("/draft/entries").body == approved
+    expect ann.get("/draft/edits").int_at("items.size") == 0
+    expect ann.get("/versions/1/edits").int_at("items.size") == 2
+    expect approve(sue, seen).text_at("code") == "batch_changed"
+    expect discard(sue, 9).text_at("code") == "batch_empty"
+  })
+}
+
+test "a batch is approved or discarded, and not both" {
+  with_server(() => {
+    sue = sign_in("sue")
+    _ = publish(sue, [add("", "OLD")])
+    seen = apply(sue, [put(1, "", "NEW")])
+    approver = each(0, 1)
+    replies =
+      tasks.map_index(2, i => if i == approver { approve(sue, seen) } else { discard(sue, seen) })
+    expect replies.count(reply => reply.status() == 409) == 1
+
+    chute = if replies[approver].status() == 201 { "NEW" } else { "OLD" }
+    expect sue.get("/draft/codes/00000").text_at("chute") == chute
+    expect sue.get("/versions/latest/codes/00000").text_at("chute") == chute
+  })
+}

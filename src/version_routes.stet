@@ -19,6 +19,7 @@ pub fn add_routes(edit router: http.Router<Text>) {
   router.query("GET /versions/:version/edits", show_batch)
   router.with(draft_routes.whole_plan, group => {
     group.change("POST /draft/approve", approve)
+    group.change("POST /draft/discard", discard)
     group.query("GET /versions/:version/plan.csv", download)
   })
 }
@@ -32,6 +33,18 @@ fn approve(supervisor: Supervisor, edit tx: Tx, seen: Seen) -> Created<Head> {
 
   versions.add(edit tx, supervisor, approved)
   Created(approved.head)
+}
+
+// The transaction is serializable, so the version that's read before the lock is still the last.
+fn discard(supervisor: Supervisor, edit tx: Tx, seen: Seen) -> Head {
+  last_version = draft_store.head(edit tx).last_version
+  approved = versions.read_plan(edit tx, last_version)
+  (_, restored) = draft_store.update(edit tx, whole => {
+    whole.discard(seen.revision, approved) catch reason { fail refusals.of_decision(reason) }
+  })
+
+  batches.delete_open(edit tx, supervisor, restored.head)
+  restored.head
 }
 
 fn list(_: SignedIn<Text>, paging: Paging) -> Page<Version> { versions.list(paging.page()) }
