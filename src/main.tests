@@ -3,6 +3,7 @@ import error
 import json
 import keys { FakeKeys }
 import tasks
+import server/access_test { Customer }
 import server/db { Schema }
 import server/scenarios { Reply, TestClient, anonymous, as_user, becomes_true, kill, start, wait }
 import server/test_db
@@ -453,5 +454,64 @@ test "a batch is approved or discarded, and not both" {
     chute = if replies[approver].status() == 201 { "NEW" } else { "OLD" }
     expect sue.get("/draft/codes/00000").text_at("chute") == chute
     expect sue.get("/versions/latest/codes/00000").text_at("chute") == chute
+  })
+}
+
+// ## Access
+
+fn set_up_shift(name: Str) -> Customer {
+  sue = sign_in("sue")
+  (lead, sorter, leaver) = ("{name}-lead", "{name}-sorter", "{name}-leaver")
+  _ = add_account(sue, lead, "supervisor")
+  _ = add_account(sue, sorter)
+  password = "password of {sorter}"
+  change = json.object().put("old_password", password).put("new_password", password)
+  _ = sign_in(sorter).put("/password", change.finish())
+  _ = add_account(sue, leaver, "supervisor")
+  (supervisor, staff, gone) = (sign_in(lead), sign_in(sorter), sign_in(leaver))
+  _ = supervisor.delete("/accounts/{leaver}")
+  _ = add_account(supervisor, "{name}-spare")
+  _ = supervisor.delete("/accounts/{name}-spare/sessions")
+
+  _ = publish(supervisor, [add("", "MANUAL"), add("1", "B")])
+  _ = discard(supervisor, apply(staff, [add("2", "C")]))
+  _ = apply(staff, [add("3", "D")])
+  for path in ["", "/edits", "/plan.csv", "/codes/10000"] { _ = staff.get("/versions/1{path}") }
+  _ = staff.get("/draft/codes/10000")
+
+  Customer {
+    people: [supervisor, staff],
+    never_changes: [
+      ([staff], "select * from version"),
+      ([staff], "select * from version_entry"),
+      ([staff], "select name, role, is_closed from account"),
+    ],
+    never_sees: [([supervisor, staff], "select password_hash from account")],
+    refused: [
+      (staff, "/accounts/*"),
+      (staff, "POST /draft/approve"),
+      (staff, "POST /draft/discard"),
+      (gone, "/* except /session /healthz"),
+    ],
+  }
+}
+
+// This finds each route by itself, including any that's added later. Everyone shares the one plan.
+test "each route keeps to its roles" {
+  set_time_limit(5m)
+  access_test.run(with_server, set_up_shift, [:shared("/*")], read_rows: test_db.rows)
+}
+
+test "someone who isn't signed in can't read or edit the plan" {
+  with_server(() => {
+    _ = publish(sign_in("sue"), [add("", "A")])
+    expect send(anonymous(), [add("1", "B")]).status() == 401
+    for path in ["", "/entries", "/edits", "/codes/10000"] {
+      expect anonymous().get("/draft{path}").status() == 401
+    }
+
+    for path in ["", "/1", "/1/edits", "/1/plan.csv", "/1/codes/10000"] {
+      expect anonymous().get("/versions{path}").status() == 401
+    }
   })
 }
