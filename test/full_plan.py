@@ -1,0 +1,130 @@
+#!/usr/bin/env python3
+"""Runs two copies of the built server on one database. Staff race each other on both, and then the
+largest plan goes through every route that loads a whole one."""
+import csv
+import io
+import json
+import os
+import random
+import subprocess
+import time
+import urllib.error
+import urllib.request
+from concurrent.futures import ThreadPoolExecutor
+
+MAX_ENTRIES = 50_000
+MAX_EDITS = 1_000
+PASSWORD = "password of sue"
+PORTS = [int(os.environ["PORT"]), int(os.environ["PORT"]) + 1]
+opener = urllib.request.build_opener(urllib.request.ProxyHandler({}))
+headers = {"content-type": "application/json"}
+
+
+def call(path, body=None, server=0):
+    data = None if body is None else json.dumps(body).encode()
+    request = urllib.request.Request(f"http://127.0.0.1:{PORTS[server]}{path}", data, headers)
+    try:
+        reply = opener.open(request, timeout=60)
+    except urllib.error.HTTPError as refusal:
+        reply = refusal
+    text = reply.read().decode()
+    return reply.status, json.loads(text) if "json" in reply.headers["content-type"] else text
+
+
+def must(status, path, body=None):
+    got, reply = call(path, body)
+    assert got == status, (path, got, reply)
+    return reply
+
+
+def timed(label, work):
+    began = time.monotonic()
+    result = work()
+    print(f"{label}: {time.monotonic() - began:.2f} s", flush=True)
+    return result
+
+
+def wait_until_up(server):
+    for _ in range(300):
+        try:
+            if call("/healthz", server=server)[0] == 200:
+                return
+        except OSError:
+            pass
+        time.sleep(0.1)
+    raise SystemExit("the server didn't start")
+
+
+def add(prefix, chute):
+    return {"op": "add", "prefix": prefix, "chute": chute}
+
+
+def race(edits):
+    def send(at):
+        return call("/draft/edits", {"edits": [edits[at]]}, server=at % 2)
+
+    with ThreadPoolExecutor(len(edits)) as pool:
+        return list(pool.map(send, range(len(edits))))
+
+
+def check_races():
+    replies = race([add(f"{10 + i}-40", f"C{i}") for i in range(20)])
+    assert sorted(status for status, _ in replies) == [200] + [409] * 19, replies
+    [winner] = must(200, "/draft/entries")["items"]
+    assert all(reply["conflicts_with"] == winner for status, reply in replies if status == 409)
+
+    replies = race([add(f"{50 + i}", f"C{i}") for i in range(20)])
+    assert sorted(reply.get("revision", 0) for _, reply in replies) == list(range(2, 22)), replies
+    must(200, "/draft/discard", {"revision": 21})
+
+
+def check_largest_plan():
+    rng = random.Random(1)
+    prefixes = [""] + [f"{n:03}" for n in range(0, 1000, 2)]
+    prefixes += [f"{n:05}" for n in rng.sample(range(100_000), MAX_ENTRIES - len(prefixes))]
+    chutes = {prefix: f"CHUTE-{rng.randrange(300):026}" for prefix in prefixes}
+    edits = [add(prefix, chute) for prefix, chute in chutes.items()]
+
+    def load():
+        for at in range(0, len(edits), MAX_EDITS):
+            applied = must(200, "/draft/edits", {"edits": edits[at : at + MAX_EDITS]})
+        return applied
+
+    applied = timed("load", load)
+    assert must(409, "/draft/edits", {"edits": [add("1", "A")]})["code"] == "plan_full"
+    timed("approve", lambda: must(201, "/draft/approve", {"revision": applied["revision"]}))
+
+    file = timed("export", lambda: must(200, "/versions/1/plan.csv"))
+    rows = list(csv.DictReader(io.StringIO(file)))
+    assert len(rows) == MAX_ENTRIES and {row["first_prefix"]: row["chute"] for row in rows} == chutes
+
+    ids = applied["entry_ids"]
+    replacements = [{**add("1", "B" * 32), "op": "replace", "id": id} for id in ids]
+    timed("1,000 edits", lambda: must(200, "/draft/edits", {"edits": replacements}))
+    replies = timed("8 edits at once", lambda: race([{"op": "remove", "id": id} for id in ids[:8]]))
+    assert all(status == 200 for status, _ in replies), replies
+    timed("discard", lambda: must(200, "/draft/discard", {"revision": must(200, "/draft")["revision"]}))
+
+    def look_up():
+        for code in [f"{rng.randrange(100_000):05}" for _ in range(10)]:
+            longest = next(code[:n] for n in range(5, -1, -1) if code[:n] in chutes)
+            for plan in ["/draft", "/versions/latest"]:
+                found = must(200, f"{plan}/codes/{code}")
+                assert (found["entry"]["prefix"], found["chute"]) == (longest, chutes[longest])
+
+    timed("20 lookups", look_up)
+
+
+settings = {**os.environ, "SUPERVISOR_NAME": "sue", "SUPERVISOR_PASSWORD": PASSWORD}
+servers = [subprocess.Popen([os.environ["PROGRAM"]], env={**settings, "PORT": str(port)}) for port in PORTS]
+try:
+    wait_until_up(0)
+    wait_until_up(1)
+    token = must(201, "/session", {"name": "sue", "password": PASSWORD})["token"]
+    headers["authorization"] = f"Bearer {token}"
+    timed("races", check_races)
+    check_largest_plan()
+finally:
+    for server in servers:
+        server.terminate()
+        server.wait()
