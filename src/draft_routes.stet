@@ -43,7 +43,7 @@ data Applied is Json { revision: Int, entry_ids: List<Int> }
 
 fn apply_edits(editor: SignedIn<Text>, edit tx: Tx, new: NewEdits) -> Applied {
   (changes, saved) = draft_store.update(edit tx, whole => {
-    whole.apply_all(new.edits) catch refused { fail refusals.of_edit(refused) }
+    whole.apply_all(new.edits) catch refused { fail refusals.of_edit(refused, whole.head) }
   })
 
   batches.record(edit tx, editor, saved.head.next_version(), changes)

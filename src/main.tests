@@ -217,6 +217,15 @@ test "an ambiguous edit names the entry that it conflicts with, and changes noth
   })
 }
 
+test "a conflict within one request doesn't give an id that was never saved" {
+  with_server(() => {
+    refused = send(sign_in("sue"), [add("", "A"), add("", "B")])
+    expect refused.json_at("conflicts_with") == `{"prefix":"","chute":"A"}`
+    expect refused.text_at("error")
+      == "An earlier entry in this request (the default) already matches 00000, with chute A."
+  })
+}
+
 test "a malformed edit changes nothing" {
   with_server(() => {
     sue = sign_in("sue")

@@ -2,31 +2,36 @@
 import error
 import json { Json }
 import server/http
-import ./draft { RefusedEdit, Undecided }
-import ./plan { NumberedEntry }
-import ./postal
+import ./draft { Head, RefusedEdit, Undecided }
+import ./postal { PrefixRange }
+
+// An entry that the refused request itself added has no id. It was never saved, so another entry
+// will get the id that it would have had.
+data Rival { id: Int?, prefix: PrefixRange, chute: Text }
 
 // This extends the usual body of an error.
 data EditError is Json {
   error: Text,
   code: Text,
   edit_index: Int,
-  conflicts_with: NumberedEntry? = none,
+  conflicts_with: Rival? = none,
   postal_code: Text? = none,
 }
 
-fn describe(refused: RefusedEdit) -> EditError {
+fn describe(refused: RefusedEdit, saved: Head) -> EditError {
   edit_index = refused.index
   match refused.reason {
     :ambiguous(conflict) => {
       (prefix, chute) = (conflict.entry.prefix, conflict.entry.chute)
       postal_code = postal.code_text(conflict.code)
-      name = if prefix.length == 0 { "the default" } else { "{prefix}" }
+      id: Int? = if conflict.id <= saved.revision { conflict.id } else { none }
+      name = if id is some(number) { "Entry {number}" } else { "An earlier entry in this request" }
+      shown = if prefix.length == 0 { "the default" } else { "{prefix}" }
       EditError {
-        error: "Entry {conflict.id} ({name}) already matches {postal_code}, with chute {chute}.",
+        error: "{name} ({shown}) already matches {postal_code}, with chute {chute}.",
         code: "ambiguous",
         edit_index,
-        conflicts_with: conflict.entry.numbered(conflict.id),
+        conflicts_with: Rival { id, prefix, chute },
         postal_code,
       }
     }
@@ -45,8 +50,8 @@ fn describe(refused: RefusedEdit) -> EditError {
 
 const whole_body: Str = "body"
 
-pub fn of_edit(refused: RefusedEdit) -> error.Error {
-  body = json.encode(describe(refused))
+pub fn of_edit(refused: RefusedEdit, saved: Head) -> error.Error {
+  body = json.encode(describe(refused, saved))
   error.with_attachment(error.conflict("an edit was refused"), whole_body, body.into_bytes())
 }
 
