@@ -17,3 +17,29 @@
 5. Only a supervisor approves a batch, and no edit gets into it after they've looked.
 6. Versions are numbered 1, 2, 3 and so on, and a version never changes.
 7. Nobody sees or edits the plan unless they're signed in, and a session that has ended stays ended.
+
+## Other rules
+- Entries of one length may overlap, or even repeat, if they have the same chute. The oldest is then
+  shown as the one that decides.
+- Only a prefix's length gives it precedence, and not how narrow its range is.
+- Each edit in a request has to leave the draft unambiguous. So to give two overlapping entries a
+  new chute, remove one first.
+- If an edit conflicts with several entries, the refusal names one. An entry that the same request
+  added is named without an id.
+- An entry keeps its id when it's replaced, and an id is never used twice, so ids have gaps.
+- If two people replace the same entry, the later edit stands, and the batch shows both.
+- The draft starts empty, and may lack a default until it's approved. A code that nothing in it
+  matches gets 404 `no_entry`.
+- A batch is approved or discarded whole. A discarded batch isn't kept.
+- A chute's name is 1 to 32 letters, digits or hyphens, and case matters. There's no list of chutes
+  to check it against.
+- A plan has at most 50,000 entries, and a request at most 1,000 edits.
+- A session ends after 15 idle minutes or 12 hours in all, and when its password changes. An account
+  has at most 20, and a new one beyond that ends the least recently used.
+- The sorter fetches its file with an ordinary staff account.
+- An account's name is 1 to 64 of a-z, 0-9, `-`, `_` and `.`, and doesn't begin with a dot. Signing
+  in ignores its case. A password has at least 8 characters, and isn't a common one.
+- A role never changes, and a closed account's name is never used again. The last supervisor's
+  account can't be closed.
+- A supervisor sets an account's first password, and can't reset it. Someone who forgets theirs gets
+  a new account.
