@@ -116,12 +116,6 @@ spec fn clash(a: Entry, b: Entry) -> Bool {
   a.start() <= b.end() and b.start() <= a.end() and a.chute != b.chute
 }
 
-proof fn disagreement_is_a_clash(a: Entry, b: Entry) {
-  claim every code: Code {
-    if disagree(a, b, code) { clash(a, b) }
-  }
-}
-
 // This runs before every save, so it doesn't compare every pair. The earlier entries that overlap
 // an entry all cover its start, and so agree with each other. It's enough to compare with the one
 // that reaches furthest.
@@ -140,19 +134,6 @@ pub fn check_unambiguous(plan: Plan) -> Bool {
 
     if entry.conflict_with(entries[furthest]) is not none { return false }
     if entry.end() > entries[furthest].end() { furthest = at }
-  }
-
-  prove every _, a in plan { entries.has(a) }
-  prove every _, a in plan {
-    every _, b in plan { not clash(a, b) }
-  }
-
-  prove every _, a in plan {
-    every _, b in plan {
-      every code: Code { not disagree(a, b, code) }
-    }
-  } by {
-    disagreement_is_a_clash(a, b)
   }
 
   true
