@@ -31,8 +31,8 @@ test "the first supervisor comes from the settings, and signs in with their pass
   })
 }
 
-fn sign_in(name: Str) -> TestClient {
-  token = try_password(name, "password of {name}").text_at("token")
+fn sign_in(name: Str, password: Str? = none) -> TestClient {
+  token = try_password(name, password else "password of {name}").text_at("token")
   as_user(name).with_header("authorization", "Bearer {token}")
 }
 
@@ -139,6 +139,42 @@ test "a supervisor is always left, even if two close each other's accounts at on
     statuses = tasks.map_index(2, i => closings[i].0.delete("/accounts/{closings[i].1}").status())
     expect statuses.count(status => status == 204) == 1
     expect test_db.rows("select name from account where not is_closed").size == 1
+  })
+}
+
+test "an account has twenty sessions, and one more ends the least recently used" {
+  with_server(() => {
+    sue = sign_in("sue")
+    expect add_account(sue, "bo").status() == 201
+    terminals = List.filled_by(20, _ => sign_in("bo"))
+    expect terminals.all(is_signed_in)
+
+    // The idle one is neither the oldest nor the newest.
+    idle = 7
+    wait(10m)
+    for at, terminal in terminals { expect at == idle or is_signed_in(terminal) }
+
+    expect is_signed_in(sign_in("bo"))
+    for at, terminal in terminals { expect is_signed_in(terminal) == (at != idle) }
+    expect is_signed_in(sue)
+  })
+}
+
+test "an ended session stays ended, even after a restart and with its password back" {
+  with_server(() => {
+    (sue, ann) = sue_and_ann()
+    signed_out = sign_in("sue")
+    expect signed_out.delete("/session").status() == 204
+
+    away = `{"old_password":"password of ann","new_password":"a better secret"}`
+    back = `{"old_password":"a better secret","new_password":"password of ann"}`
+    expect sign_in("ann").put("/password", away).status() == 204
+    expect sign_in("ann", "a better secret").put("/password", back).status() == 204
+
+    kill()
+    start([])
+    expect is_signed_in(sue) and is_signed_in(sign_in("ann"))
+    expect not is_signed_in(signed_out) and not is_signed_in(ann)
   })
 }
 

@@ -9,7 +9,12 @@ import ./accounts { Role }
 
 // Terminals are shared, so a session ends soon after its user walks away, and lasts a shift at
 // most.
-const rules = session.Rules { token_transport: :bearer, idle_timeout: 15m, lifetime: 12h }
+const rules = session.Rules {
+  token_transport: :bearer,
+  idle_timeout: 15m,
+  lifetime: 12h,
+  max_per_user: 20,
+}
 
 // Passwords are slow to hash, so the rush at the start of a shift waits in a queue.
 pub const hashing = http.Options { time_limit: 60s, cancel_on_disconnect: true }
