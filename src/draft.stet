@@ -72,6 +72,7 @@ fn Draft.refusal(self, wanted: Edit) -> Refusal? {
   // Each refusal is for a true reason, and a conflict names an entry that really does conflict.
   claim (result is some(:no_such_entry)) == is_missing
   claim if result is some(:plan_full) { is_full }
+  claim if is_full { result is not none }
   claim if result is some(:ambiguous(conflict)) {
     @entries.get(conflict.id) == conflict.entry
       and wanted.old_id() != conflict.id
@@ -123,7 +124,19 @@ fn Draft.apply(edit self, wanted: Edit) -> Change {
     }
   }
 
-  claim if succeeds { @head.revision == old @head.revision + 1 }
+  // It joins the open batch, so a supervisor who looked before it has an old revision.
+  claim if succeeds {
+    @head.revision == old @head.revision + 1
+      and result.revision == @head.revision
+      and @head.batch_size == old @head.batch_size + 1
+  }
+
+  claim @head.last_version == old @head.last_version
+
+  // A new id is above every revision so far, and so above every id that was ever given.
+  claim if succeeds and wanted is :add(_) { result.entry_id == @head.revision }
+  claim if succeeds and wanted is not :add(_) { result.before is not none }
+  claim @entries.size <= max(old @entries.size, max_entries)
 
   if @refusal(wanted) is some(reason) { fail reason }
   @head.revision += 1
@@ -184,7 +197,9 @@ pub fn Draft.approve(edit self, seen: Int) {
   claim if fails { identical(self, old self) }
   claim identical(@entries, old @entries)
   claim if succeeds {
-    @head.last_version == old @head.last_version + 1 and @head.batch_size == 0
+    @head.revision == old @head.revision + 1
+      and @head.last_version == old @head.last_version + 1
+      and @head.batch_size == 0
   }
 
   claim if (old self).is_sound() { @is_sound() }
@@ -207,6 +222,9 @@ pub fn Draft.discard(edit self, seen: Int, approved: Plan) {
   claim if fails { identical(self, old self) }
   claim if succeeds { identical(@entries, approved) and @head.batch_size == 0 }
   claim @head.last_version == old @head.last_version
+
+  // The revision doesn't go back with the entries, or the batch's ids would be given again.
+  claim if succeeds { @head.revision == old @head.revision + 1 }
 
   @check_batch(seen)
   @head = Head { revision: @head.revision + 1, last_version: @head.last_version }
