@@ -100,6 +100,7 @@ fn Draft.refusal(self, wanted: Edit) -> Refusal? {
 
 fn Draft.apply(edit self, wanted: Edit) -> Change {
   claim fails == ((old self).refusal(wanted) is not none)
+  claim if fails reason { (old self).refusal(wanted) == reason }
   claim if fails { identical(self, old self) }
   claim if (old self).is_sound() { @is_sound() }
 
@@ -162,6 +163,20 @@ fn Draft.apply(edit self, wanted: Edit) -> Change {
 // `index` counts a request's edits from 0.
 pub data RefusedEdit { index: Int, reason: Refusal }
 
+// This is `apply` in a form that a claim can call. It returns none if the edit is refused.
+fn Draft.with_edit(self, wanted: Edit) -> (Draft, Change)? {
+  var next = copy self
+  change = next.apply(wanted) catch _ { return none }
+  (next, change)
+}
+
+// The draft once these edits have been made one at a time, or none if any of them is refused.
+spec fn Draft.after(self, edits: [Edit]) -> Draft? {
+  last = edits.last() else return self
+  before = try @after(edits[..edits.size - 1])
+  before.with_edit(last)?.0
+}
+
 // Applies the edits in order. If one is refused, none of them is applied.
 pub fn Draft.apply_all(edit self, edits: [Edit]) -> List<Change> {
   claim if fails { identical(self, old self) }
@@ -170,8 +185,36 @@ pub fn Draft.apply_all(edit self, edits: [Edit]) -> List<Change> {
     result.size == edits.size and @head.revision == old @head.revision + edits.size
   }
 
+  claim if succeeds { @head.batch_size == old @head.batch_size + edits.size }
+  claim @head.last_version == old @head.last_version
+  claim @entries.size <= max(old @entries.size, max_entries)
+
+  // It does just what the edits would do one at a time, and reports each one's change.
+  claim if succeeds {
+    (old self).after(edits) is some(expected) and identical(self, expected)
+  }
+
+  claim if succeeds {
+    every at, change in result {
+      (old self).after(edits[..at]) is some(before) and before.with_edit(edits[at])?.1 == change
+    }
+  }
+
+  // It fails only at the first edit that would be refused then, and with that edit's reason.
+  claim if fails refused {
+    0 <= refused.index < edits.size
+      and (old self).after(edits[..refused.index]) is some(before)
+      and before.refusal(edits[refused.index]) == refused.reason
+  }
+
   var edited = copy self, changes = List<Change>()
   for index, wanted in edits {
+    invariant @after(edits[..index]) is some(expected) and identical(edited, expected)
+    invariant changes.size == index
+    invariant every at, change in changes {
+      @after(edits[..at]) is some(before) and before.with_edit(edits[at])?.1 == change
+    }
+
     change = edited.apply(wanted) catch reason { fail RefusedEdit { index, reason } }
     changes.push(change)
   }
