@@ -17,7 +17,14 @@ table ten_to_the(length: Length) -> Int {
 
 pub type Code = Int where 0 <= it < code_count
 
+pub spec fn is_digits(text: [u8]) -> Bool {
+  every c in text { '0' <= c <= '9' }
+}
+
 pub fn parse_code(text: Str) -> Code? {
+  claim (result is not none) == (text.size == 5 and is_digits(text))
+  claim if result is some(code) { code == value_of_digits(text, 10) }
+
   if text.size != code_length { return none }
   Code.of(try parse_digits(text))
 }
@@ -32,12 +39,23 @@ fn parse_digits(text: Str) -> Int? {
 pub data PrefixRange { length: Length, first: Int, last: Int }
   where 0 <= first <= last < ten_to_the(length)
 
+// What matching means for a code as it's typed: it begins with one of the range's prefixes.
+pub spec fn PrefixRange.begins(self, typed: [u8]) -> Bool {
+  @length <= typed.size and @first <= value_of_digits(typed[..@length], 10) <= @last
+}
+
 pub fn PrefixRange.matches(self, code: Code) -> Bool {
   // The default matches every code, and a prefix of full length only the code that it spells.
   claim if @length == 0 { result }
   claim if @length == code_length { result == (@first <= code <= @last) }
 
   @first <= code / ten_to_the(code_length - @length) <= @last
+}
+
+// The other claims about routing all speak of `matches`, so this ties its division to the digits.
+pub proof fn matches_what_it_begins(range: PrefixRange, typed: Str, code: Code) {
+  require typed.size == 5, is_digits(typed), code == value_of_digits(typed, 10)
+  claim range.matches(code) == range.begins(typed) by { cases range.length }
 }
 
 // Returns the lowest code that both ranges match with prefixes of the same length.
@@ -74,6 +92,21 @@ pub PrefixRange is FromText {
   misfit = "must be up to 5 digits, or a rising range of one length, such as 100-149"
 
   fn read(text: Str) -> PrefixRange? {
+    spec start = text.cut('-').0
+    spec rest = text.cut('-').1
+    spec finish = rest else start
+    claim (result is not none)
+      == (start.size == finish.size <= 5
+        and (rest is none or start.size > 0)
+        and is_digits(start)
+        and is_digits(finish)
+        and value_of_digits(start, 10) <= value_of_digits(finish, 10))
+    claim if result is some(range) {
+      range.length == start.size
+        and range.first == value_of_digits(start, 10)
+        and range.last == value_of_digits(finish, 10)
+    }
+
     (from, to) = text.cut('-')
     if to is some(end) and (end.size != from.size or end.is_empty()) { return none }
     length = try Length.of(from.size)
@@ -81,4 +114,12 @@ pub PrefixRange is FromText {
     if not (0 <= first <= last < ten_to_the(length)) { return none }
     PrefixRange { length, first, last }
   }
+}
+
+// A range is stored as its text, so it has to come back the same.
+pub proof fn reads_back(range: PrefixRange) {
+  claim PrefixRange.read(range.text()) == range
+
+  number_reads_back(range.first, range.length)
+  number_reads_back(range.last, range.length)
 }
