@@ -6,7 +6,7 @@ import server/http { SignedIn }
 import server/verbs { Verbs }
 import ./draft_routes
 import ./draft_store
-import ./plan { Chute, NumberedEntry, Plan, deciding_id }
+import ./plan { Chute, NumberedEntry, Plan, decides, deciding_id }
 import ./postal
 import ./versions
 
@@ -21,18 +21,44 @@ data Routing is Json { postal_code: Text, chute: Chute, entry: NumberedEntry, ve
 
 // The whole plan is passed in, so that SQL needs no second copy of the rule for what matches.
 fn route(entries: Plan, typed: Str) -> Routing {
+  spec is_code = typed.size == 5 and postal.is_digits(typed)
+  claim succeeds == (is_code and any _, entry in entries { entry.prefix.begins(typed) })
+  claim if fails failure {
+    failure.status == if is_code { 404 } else { 400 }
+  }
+
+  claim if succeeds {
+    decides(entries, result.entry, typed)
+      and result.chute == result.entry.chute
+      and result.postal_code == typed
+  }
+
   code = postal.parse_code(typed)
     else fail error.bad_request("A postal code has {postal.code_length} digits.")
+  prove every _, entry in entries { entry.prefix.matches(code) == entry.prefix.begins(typed) } by {
+    postal.matches_what_it_begins(entry.prefix, typed, code)
+  }
+
   id = deciding_id(entries, code)
     else fail error.new(404, "No entry matches that code.", code: "no_entry")
   Routing { postal_code: typed, chute: entries[id].chute, entry: entries[id].numbered(id) }
 }
 
 fn look_up_in_draft(_: SignedIn<Text>, edit tx: Tx, code: Str) -> Routing {
+  claim if succeeds {
+    last draft_store.read_plan returned entries and decides(entries, result.entry, code)
+  }
+
   route(draft_store.read_plan(edit tx), code)
 }
 
 fn look_up_in_version(_: SignedIn<Text>, edit tx: Tx, version: Str, code: Str) -> Routing {
+  claim if succeeds {
+    any versions.read_plan(_, number) returned entries {
+      result.version == number and decides(entries, result.entry, code)
+    }
+  }
+
   number = versions.find(edit tx, version).number
   Routing { ..route(versions.read_plan(edit tx, number), code), version: number }
 }

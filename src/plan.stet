@@ -20,7 +20,15 @@ pub fn Entry.numbered(self, id: Int) -> NumberedEntry {
   NumberedEntry { id, prefix: @prefix, chute: @chute }
 }
 
+pub spec fn holds(plan: Plan, row: NumberedEntry) -> Bool {
+  plan.get(row.id) is some(entry) and entry.prefix == row.prefix and entry.chute == row.chute
+}
+
 pub fn from_rows(rows: [NumberedEntry]) -> Plan {
+  claim if rows.all_distinct(row => row.id) {
+    result.size == rows.size and every row in rows { holds(result, row) }
+  }
+
   Map.of(rows, row => (row.id, Entry { prefix: row.prefix, chute: row.chute }))
 }
 
@@ -53,6 +61,17 @@ pub fn Entry.conflict_with(self, other: Entry) -> Code? {
 }
 
 // ## Routing
+
+// The spec's rule, for a code as it's typed: `row` is the plan's longest entry that the code begins
+// with, and the oldest of those.
+pub spec fn decides(plan: Plan, row: NumberedEntry, typed: [u8]) -> Bool {
+  holds(plan, row) and row.prefix.begins(typed) and every id, other in plan {
+    if other.prefix.begins(typed) {
+      other.prefix.length < row.prefix.length
+        or (other.prefix.length == row.prefix.length and row.id <= id)
+    }
+  }
+}
 
 // Returns the id of the longest entry that matches. If several are as long, it's the oldest.
 pub fn deciding_id(plan: Plan, code: Code) -> Int? {
