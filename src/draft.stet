@@ -226,19 +226,31 @@ pub fn Draft.apply_all(edit self, edits: [Edit]) -> List<Change> {
 // ## Deciding on the batch
 // `seen` is the revision that the supervisor looked at.
 
-pub type Undecided = batch_changed | batch_empty | no_default
+pub type Undecided = batch_changed | batch_empty | no_default | damaged
 
 fn Draft.check_batch(self, seen: Int) {
   if seen != @head.revision { fail Undecided.batch_changed }
   if @head.batch_size == 0 { fail Undecided.batch_empty }
 }
 
+// A plan that's fit for the sorter. Only `approve` makes one, and nothing else is saved as a
+// version.
+pub type Approved { pub readonly number: Size, pub readonly entries: Plan }
+  claim is_unambiguous(@entries) and has_default(@entries)
+
 // Makes the draft's entries the next version, and begins a new batch.
-pub fn Draft.approve(edit self, seen: Int) {
+pub fn Draft.approve(edit self, seen: Int) -> Approved {
   claim succeeds
-    == (seen == old @head.revision and old @head.batch_size > 0 and has_default(@entries))
+    == (seen == old @head.revision
+      and old @head.batch_size > 0
+      and has_default(@entries)
+      and is_unambiguous(@entries))
   claim if fails { identical(self, old self) }
   claim identical(@entries, old @entries)
+  claim if succeeds {
+    identical(result.entries, @entries) and result.number == @head.last_version
+  }
+
   claim if succeeds {
     @head.revision == old @head.revision + 1
       and @head.last_version == old @head.last_version + 1
@@ -256,7 +268,11 @@ pub fn Draft.approve(edit self, seen: Int) {
 
   @check_batch(seen)
   if not has_default(@entries) { fail Undecided.no_default }
+
+  // No edit can cause this, but the draft is read from a database that other programs can write.
+  if not check_unambiguous(@entries) { fail Undecided.damaged }
   @head = Head { revision: @head.revision + 1, last_version: @head.next_version() }
+  Approved { number: @head.last_version, entries: @entries }
 }
 
 // Drops the batch. `approved` is the last version's plan, or an empty one if there's none yet.

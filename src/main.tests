@@ -444,6 +444,20 @@ test "the database refuses to change a version" {
   })
 }
 
+test "a draft that another program made ambiguous isn't approved until it's mended" {
+  with_server(() => {
+    sue = sign_in("sue")
+    seen = apply(sue, [add("", "A"), add("10-19", "B"), add("15", "B")])
+    with db.Pool = db.new_pool(), db.Db = test_db.of_scene() {
+      expect db.execute("update draft_entry set chute = 'C' where id = 3") == 1
+    }
+
+    expect approve(sue, seen).status() == 500 and send(sue, [add("2", "D")]).status() == 500
+    expect sue.get("/versions").int_at("items.size") == 0
+    expect publish(sue, [remove(3)]) == 1
+  })
+}
+
 test "the sorter's file has a version's entries, longest first, and nothing that's unapproved" {
   with_server(() => {
     sue = sign_in("sue")

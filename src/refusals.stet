@@ -64,6 +64,7 @@ pub fn of_decision(reason: Undecided) -> error.Error {
     :batch_empty => error.conflict("The batch has no edits.", code: "batch_empty")
     :no_default =>
       error.conflict("The plan needs a default entry, whose prefix is empty.", code: "no_default")
+    :damaged => error.new(500, "the stored draft is ambiguous")
   }
 }
 

@@ -6,7 +6,7 @@ import server/sheets
 import server/verbs { Verbs }
 import ./accounts { Supervisor }
 import ./batches { LoggedEdit }
-import ./draft { Head }
+import ./draft { Draft, Head }
 import ./draft_routes { Paging }
 import ./draft_store
 import ./refusals
@@ -27,12 +27,16 @@ pub fn add_routes(edit router: http.Router<Text>) {
 data Seen is Json { revision: Int }
 
 fn approve(supervisor: Supervisor, edit tx: Tx, seen: Seen) -> Created<Head> {
-  (_, approved) = draft_store.update(edit tx, whole => {
+  // The supervisor approves the revision that they looked at, and a success means that it's saved.
+  claim before Draft.approve(_, revision) { revision == seen.revision }
+  claim if succeeds { versions.add returned _ }
+
+  (approved, saved) = draft_store.update(edit tx, whole => {
     whole.approve(seen.revision) catch reason { fail refusals.of_decision(reason) }
   })
 
   versions.add(edit tx, supervisor, approved)
-  Created(approved.head)
+  Created(saved.head)
 }
 
 // The transaction is serializable, so the version that's read before the lock is still the last.

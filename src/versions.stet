@@ -5,8 +5,8 @@ import sql { Row }
 import server/db { Page, PageRequest, Tx }
 import server/tables
 import ./accounts { Supervisor }
-import ./draft { Draft }
-import ./plan { NumberedEntry, Plan }
+import ./draft { Approved }
+import ./plan { NumberedEntry, Plan, holds }
 
 pub data Version is Json, Row {
   number: Int,
@@ -23,9 +23,21 @@ Entries is tables.Shared { name = "version_entry" }
 
 data EntryRow is Row { version: Int, entry: NumberedEntry }
 
-// `approved` is the draft as its approval left it.
-pub fn add(edit tx: Tx, supervisor: Supervisor, approved: Draft) {
-  number = approved.head.last_version
+pub fn add(edit tx: Tx, supervisor: Supervisor, approved: Approved) {
+  // The rows that are sent are the approved plan's entries, all of them, under its number.
+  claim before Tx.insert_all<Entries, sql.Everyone, EntryRow>(_, _, sent, _) {
+    sent.size == approved.entries.size
+      and (every row in sent {
+        row.version == approved.number and holds(approved.entries, row.entry)
+      })
+      and every id, _ in approved.entries {
+        any row in sent { row.entry.id == id }
+      }
+  }
+
+  claim if succeeds { Tx.insert_all returned _ }
+
+  number = approved.number
   tx.insert(Versions.rows(), Version {
     number,
     entry_count: approved.entries.size,
