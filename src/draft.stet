@@ -27,7 +27,7 @@ pub fn Draft.is_valid(self) -> Bool {
   @entries.all((id, _) => id <= @head.revision) and check_unambiguous(@entries)
 }
 
-spec fn Draft.is_sound(self) -> Bool {
+pub spec fn Draft.is_sound(self) -> Bool {
   (every id, _ in @entries { id <= @head.revision }) and is_unambiguous(@entries)
 }
 
@@ -188,6 +188,10 @@ pub fn Draft.apply_all(edit self, edits: [Edit]) -> List<Change> {
   claim if succeeds { @head.batch_size == old @head.batch_size + edits.size }
   claim @head.last_version == old @head.last_version
   claim @entries.size <= max(old @entries.size, max_entries)
+  claim if edits.is_empty() { identical(self, old self) }
+  claim every id, _ in @entries {
+    (old @entries).has(id) or old @head.revision < id <= @head.revision
+  }
 
   // It does just what the edits would do one at a time, and reports each one's change.
   claim if succeeds {

@@ -16,6 +16,26 @@ import ./lookups
 import ./refusals
 import ./sessions
 import ./version_routes
+import ./draft_store
+import ./versions
+import ./batches
+import ./draft
+
+// Only these write to the database, so the draft can't change without keeping its rules.
+claim never uses Db.write except [
+  draft_store.update,
+  versions.add,
+  batches.record,
+  batches.delete_open,
+  accounts.add,
+  accounts.close,
+  accounts.replace_password,
+  FirstSupervisor.add_if_new,
+]
+
+// The batch is only decided in the handlers that take a supervisor.
+claim never uses draft.Draft.approve except [version_routes.approve]
+claim never uses draft.Draft.discard except [version_routes.discard]
 
 fn add_routes(edit router: http.Router<Text>) {
   sessions.add_routes(edit router)

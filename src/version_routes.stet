@@ -41,14 +41,22 @@ fn approve(supervisor: Supervisor, edit tx: Tx, seen: Seen) -> Created<Head> {
 
 // The transaction is serializable, so the version that's read before the lock is still the last.
 fn discard(supervisor: Supervisor, edit tx: Tx, seen: Seen) -> Head {
+  claim before Draft.discard(_, revision, restored) {
+    revision == seen.revision
+      and last draft_store.head returned head
+      and any versions.read_plan(_, number) returned stored {
+        number == head.last_version and identical(restored, stored)
+      }
+  }
+
   last_version = draft_store.head(edit tx).last_version
   approved = versions.read_plan(edit tx, last_version)
-  (_, restored) = draft_store.update(edit tx, whole => {
+  (_, saved) = draft_store.update(edit tx, whole => {
     whole.discard(seen.revision, approved) catch reason { fail refusals.of_decision(reason) }
   })
 
-  batches.delete_open(edit tx, supervisor, restored.head)
-  restored.head
+  batches.delete_open(edit tx, supervisor, saved.head)
+  saved.head
 }
 
 fn list(_: SignedIn<Text>, paging: Paging) -> Page<Version> { versions.list(paging.page()) }
