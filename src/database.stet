@@ -72,5 +72,84 @@ pub Migrations is db.Schema {
     db_rules.on_delete("version_is_kept", "version", "false"),
     db_rules.on_update("version_entry_is_final", "version_entry", "false"),
     db_rules.on_delete("version_entry_is_kept", "version_entry", "false"),
+
+    // Builds from before the rules below keep them too, so they're ignorable when going back.
+    create_require_rule.ignorable(),
+    check_new_version.ignorable(),
+    check_new_entries.ignorable(),
+    db_rules.on_update(
+      "versions_have_no_gaps",
+      "draft",
+      """
+        new.last_version = old.last_version
+        or (new.last_version = old.last_version + 1
+          and exists (select 1 from version where number = new.last_version))
+        """,
+    ).ignorable(),
   ]
 }
+
+// ## Rules that read a whole plan
+// These are triggers of our own. db_rules would run one for each entry that's written, which more
+// than doubles the time of the largest approval.
+
+// It raises the error that db_rules does, so the server logs the rule's name and replies with 500.
+const create_require_rule = db.step(
+  "create_require_rule",
+  """
+    create function require_rule(name text, holds boolean) returns void language plpgsql as $$
+    begin
+      if holds is not true then
+        raise using errcode = '23R01', constraint = name, message = 'it breaks the rule ' || name;
+      end if;
+    end $$
+    """,
+)
+
+// This runs at the commit, when the version's entries have been added.
+const check_new_version = db.step(
+  "check_new_version",
+  """
+    create function check_new_version() returns trigger
+    language plpgsql set search_path from current as $$
+    begin
+      perform require_rule('version_is_the_draft',
+        new.number = (select last_version from draft)
+        and new.entry_count = (select count(*) from draft_entry)
+        and new.entry_count = (select count(*) from version_entry where version = new.number)
+        and not exists (
+          select id, prefix, chute from draft_entry
+          except select id, prefix, chute from version_entry where version = new.number));
+      perform require_rule('version_has_default',
+        exists (select 1 from version_entry where version = new.number and prefix = ''));
+      return null;
+    end $$;
+    create constraint trigger check_new_version after insert on version
+    deferrable initially deferred for each row execute function check_new_version()
+    """,
+)
+
+// Only the transaction that adds a version may add its entries. The setting ends along with it.
+const check_new_entries = db.step(
+  "check_new_entries",
+  """
+    create function note_new_version() returns trigger language plpgsql as $$
+    begin
+      perform set_config('sort_plan.new_version', new.number::text, true);
+      return null;
+    end $$;
+    create trigger note_new_version after insert on version
+    for each row execute function note_new_version();
+
+    create function check_new_entries() returns trigger
+    language plpgsql set search_path from current as $$
+    begin
+      perform require_rule('version_takes_no_more', not exists (
+        select 1 from added
+        where version::text is distinct from current_setting('sort_plan.new_version', true)));
+      return null;
+    end $$;
+    create trigger check_new_entries after insert on version_entry
+    referencing new table as added for each statement execute function check_new_entries()
+    """,
+)

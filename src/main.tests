@@ -2,6 +2,7 @@
 import error
 import json
 import keys { FakeKeys }
+import sql
 import tasks
 import server/access_test { Customer }
 import server/db { Schema }
@@ -441,6 +442,84 @@ test "the database refuses to change a version" {
       expect db.execute("update version set entry_count = 9") fails error.Error { status: 500, .. }
       expect db.execute("update draft_entry set chute = 'B'") == 1
     }
+  })
+}
+
+// Sends statements straight to the database, in one transaction, as another program could. Returns
+// the name of the rule that refuses them.
+fn broken_rule(statements: [Sql]) -> Text? {
+  with db.Pool = db.new_pool(), db.Db = test_db.of_scene() {
+    db.transaction(tx => {
+      for statement in statements { tx.execute(db.unchecked(copy statement)) }
+    }) catch failure {
+      return "{failure.detail()}".trim_prefix("it broke the rule ")
+    }
+  }
+
+  none
+}
+
+test "the database refuses to add an entry to a version, or to empty it" {
+  with_server(() => {
+    sue = sign_in("sue")
+    _ = publish(sue, [add("", "A")])
+    _ = publish(sue, [add("1", "B")])
+    for number in [1, 2] {
+      expect broken_rule(["insert into version_entry values ({number}, 99, '2', 'LATE')"])
+        == "version_takes_no_more"
+    }
+
+    // Nor can it come in with the next version.
+    late: Sql = "insert into version_entry values (2, 99, '2', 'LATE')"
+    expect broken_rule([end_batch(3), add_version(3, 2), copy_draft(3), late])
+      == "version_takes_no_more"
+    expect broken_rule(["truncate version_entry"]) is not none
+  })
+}
+
+// These three are the writes of an approval.
+fn end_batch(last_version: Int) -> Sql {
+  "update draft set revision = revision + 1, batch_size = 0, last_version = {last_version}"
+}
+
+fn add_version(number: Int, entry_count: Int) -> Sql {
+  "insert into version values ({number}, {entry_count}, 'sue', now())"
+}
+
+fn copy_draft(number: Int) -> Sql {
+  "insert into version_entry select {number}, id, prefix, chute from draft_entry"
+}
+
+test "the database takes a version only if it's the next, is the draft, and has a default" {
+  with_server(() => {
+    _ = apply(sign_in("sue"), [add("", "A"), add("1", "B")])
+    expect broken_rule([end_batch(2), add_version(2, 2), copy_draft(2)]) == "versions_have_no_gaps"
+    expect broken_rule([end_batch(1)]) == "versions_have_no_gaps"
+    expect broken_rule([add_version(1, 2), copy_draft(1)]) == "version_is_the_draft"
+
+    // The draft is changed after it's copied, so the version has another chute, less or more.
+    differences: [Sql] = [
+      "update draft_entry set chute = 'C' where id = 2",
+      "insert into draft_entry values (9, '2', 'C')",
+      "delete from draft_entry where id = 2",
+    ]
+    for difference in differences {
+      expect broken_rule([end_batch(1), add_version(1, 2), copy_draft(1), difference])
+        == "version_is_the_draft"
+    }
+
+    extra: Sql = "insert into version_entry values (1, 9, '2', 'C')"
+    expect broken_rule([end_batch(1), add_version(1, 2), copy_draft(1), extra])
+      == "version_is_the_draft"
+    expect broken_rule([end_batch(1), add_version(1, 3), copy_draft(1), extra])
+      == "version_is_the_draft"
+
+    no_default: Sql = "delete from draft_entry where prefix = ''"
+    expect broken_rule([no_default, end_batch(1), add_version(1, 1), copy_draft(1)])
+      == "version_has_default"
+
+    expect broken_rule([end_batch(1), add_version(1, 2), copy_draft(1)]) is none
+    expect broken_rule([end_batch(0)]) == "versions_have_no_gaps"
   })
 }
 
