@@ -86,11 +86,14 @@ pub Migrations is db.Schema {
           and exists (select 1 from version where number = new.last_version))
         """,
     ).ignorable(),
+    db_rules.on_update("revision_rises", "draft", "new.revision > old.revision").ignorable(),
+    db_rules.on_update("plan_edit_is_final", "plan_edit", "false").ignorable(),
+    check_batch_is_open.ignorable(),
   ]
 }
 
-// ## Rules that read a whole plan
-// These are triggers of our own. db_rules would run one for each entry that's written, which more
+// ## Rules about many rows at once
+// These are triggers of our own. db_rules would run one for each row that's written, which more
 // than doubles the time of the largest approval.
 
 // It raises the error that db_rules does, so the server logs the rule's name and replies with 500.
@@ -151,5 +154,26 @@ const check_new_entries = db.step(
     end $$;
     create trigger check_new_entries after insert on version_entry
     referencing new table as added for each statement execute function check_new_entries()
+    """,
+)
+
+// An approved batch is part of its version, so only the open one gains or loses edits.
+const check_batch_is_open = db.step(
+  "check_batch_is_open",
+  """
+    create function check_batch_is_open() returns trigger
+    language plpgsql set search_path from current as $$
+    begin
+      perform require_rule('batch_is_open', tg_op <> 'TRUNCATE');
+      perform require_rule('batch_is_open', not exists (
+        select 1 from changed where version <> (select last_version + 1 from draft)));
+      return null;
+    end $$;
+    create trigger check_added_edits after insert on plan_edit
+    referencing new table as changed for each statement execute function check_batch_is_open();
+    create trigger check_deleted_edits after delete on plan_edit
+    referencing old table as changed for each statement execute function check_batch_is_open();
+    create trigger check_truncated_edits before truncate on plan_edit
+    for each statement execute function check_batch_is_open()
     """,
 )

@@ -523,6 +523,26 @@ test "the database takes a version only if it's the next, is the draft, and has 
   })
 }
 
+fn log_edit(version: Int) -> Sql {
+  "insert into plan_edit values (99, {version}, 1, null, null, '', 'A', 'sue', now())"
+}
+
+test "the database keeps an approved batch as it was, and never lets the revision go back" {
+  with_server(() => {
+    sue = sign_in("sue")
+    _ = publish(sue, [add("", "A")])
+    _ = apply(sue, [add("1", "B")])
+    expect broken_rule([log_edit(1)]) == "batch_is_open"
+    expect broken_rule([log_edit(3)]) == "batch_is_open"
+    expect broken_rule(["delete from plan_edit"]) == "batch_is_open"
+    expect broken_rule(["update plan_edit set new_chute = 'C'"]) == "plan_edit_is_final"
+    expect broken_rule(["truncate plan_edit"]) == "batch_is_open"
+    expect broken_rule(["update draft set revision = 1"]) == "revision_rises"
+    expect broken_rule(["update draft set batch_size = 0"]) == "revision_rises"
+    expect broken_rule([log_edit(2), "delete from plan_edit where version = 2"]) is none
+  })
+}
+
 test "a draft that another program made ambiguous isn't approved until it's mended" {
   with_server(() => {
     sue = sign_in("sue")
