@@ -2,6 +2,7 @@
 import error
 import json
 import keys { FakeKeys }
+import random
 import sql
 import tasks
 import server/access_test { Customer }
@@ -670,6 +671,223 @@ test "someone who isn't signed in can't read or edit the plan" {
 
     for path in ["", "/1", "/1/edits", "/1/plan.csv", "/1/codes/10000"] {
       expect anonymous().get("/versions{path}").status() == 401
+    }
+  })
+}
+
+// ## A model
+// Long runs of edits, approvals, discards and restarts go through the routes, and through a model
+// that follows the spec's words and uses none of the server's code. It lists each entry's prefixes
+// as text. With so few prefixes and chutes, entries often overlap.
+
+// Each row has how it's written, and the prefixes that that means.
+const shapes: List<(Text, List<Text>)> = [
+  ("", [""]),
+  ("0", ["0"]),
+  ("0-1", ["0", "1"]),
+  ("1-2", ["1", "2"]),
+  ("09-10", ["09", "10"]),
+  ("10-11", ["10", "11"]),
+  ("099-100", ["099", "100"]),
+  ("1000", ["1000"]),
+  ("09999-10000", ["09999", "10000"]),
+]
+
+// Between them, these reach each prefix above, and just miss it.
+const sample_codes: List<Text> = [
+  "00000", "09000", "09998", "09999", "10000", "10001", "10010", "10100", "11999", "12000", "29999",
+  "30000",
+]
+
+data Listed { id: Int, prefix: Text, prefixes: List<Text>, chute: Text }
+
+fn Listed.json(self) -> Text {
+  json.object().put("id", @id).put("prefix", @prefix).put("chute", @chute).finish()
+}
+
+fn Listed.conflicts_with(self, other: Listed) -> Bool {
+  @chute != other.chute and @prefixes.any(prefix => other.prefixes.has(prefix))
+}
+
+// A plan's entries are in the order of their ids, and its log has a line for each edit of its
+// batch.
+data ModelPlan { entries: List<Listed> = [], log: List<Text> = [] }
+
+fn ModelPlan.deciding(self, code: Str) -> Listed? {
+  for length in reverse 0..6 {
+    if @entries.first_where(it => it.prefixes.has(code[..length])) is some(found) { return found }
+  }
+
+  none
+}
+
+data Model { revision: Int = 0, draft: ModelPlan = ModelPlan {}, versions: List<ModelPlan> = [] }
+
+fn shown(entry: Listed?) -> Text {
+  if entry is some(it) { "{it.prefix} {it.chute}" } else { "- -" }
+}
+
+// Puts `new` in place of the entry with this id. Either of them may be absent.
+fn Model.change(edit self, id: Int, new: Listed?, editor: Str) {
+  before = copy @draft.entries.first_where(it => it.id == id)
+  @draft.entries.retain(it => it.id != id)
+  if new is some(entry) { @draft.entries.push(entry) }
+  @draft.entries.sort_by(it => it.id)
+  @revision += 1
+  @draft.log.push("{@revision} {id} {shown(before)} {shown(new)} {editor}")
+}
+
+// Sends up to four edits in one request. Most name an entry that's there, and some any id at all.
+fn Model.try_edits(edit self, edit rng: random.Rng, client: TestClient, editor: Str) {
+  var next = copy self, edits = List<Text>(), ids = List<Int>()
+  var refusal: (Int, List<Listed>)? = none
+  for index in 0..1 + rng.below(4) {
+    is_add = next.draft.entries.is_empty() or rng.below(2) == 0
+    id = if is_add {
+      next.revision + 1
+    } else if rng.below(8) == 0 {
+      rng.below(next.revision + 2)
+    } else {
+      next.draft.entries[rng.below(next.draft.entries.size)].id
+    }
+
+    (prefix, prefixes) = shapes[if rng.below(5) == 0 { 0 } else { rng.below(shapes.size) }]
+    chute = if rng.below(3) == 0 { "B" } else { "A" }
+    new: Listed? = if is_add or rng.below(2) == 0 {
+      Listed { id, prefix, prefixes, chute }
+    } else {
+      none
+    }
+
+    edits.push(
+      if is_add {
+        add(prefix, chute)
+      } else if new is none {
+        remove(id)
+      } else {
+        put(id, prefix, chute)
+      }
+    )
+    ids.push(id)
+
+    is_missing = not is_add and not next.draft.entries.any(it => it.id == id)
+    rivals = next.draft.entries.filter(
+      it => it.id != id and new is some(entry) and it.conflicts_with(entry)
+    )
+    if refusal is none and is_missing { refusal = (index, []) }
+    if refusal is none and not rivals.is_empty() { refusal = (index, rivals) }
+    next.change(id, new, editor)
+  }
+
+  reply = send(client, edits)
+  (index, rivals) = refusal else {
+    expect reply.body == json.object().put("revision", next.revision).put("entry_ids", ids).finish()
+    self = next
+    return
+  }
+
+  expect reply.status() == 409 and reply.int_at("edit_index") == index
+  expect reply.text_at("code") == if rivals.is_empty() { "no_such_entry" } else { "ambiguous" }
+  expect rivals.is_empty() or rivals.any(rival => {
+    unsaved = json.object().put("prefix", rival.prefix).put("chute", rival.chute).finish()
+    named = if rival.id <= @revision { rival.json() } else { unsaved }
+    reply.json_at("conflicts_with") == named
+      and rival.prefixes.any(prefix => reply.text_at("postal_code").starts_with(prefix))
+  })
+}
+
+// Approves or discards the batch, usually at the right revision.
+fn Model.try_decision(edit self, edit rng: random.Rng, supervisor: TestClient, approves: Bool) {
+  seen = if rng.below(5) == 0 { rng.below(@revision + 2) } else { @revision }
+  reply = if approves { approve(supervisor, seen) } else { discard(supervisor, seen) }
+  if seen != @revision {
+    expect reply.text_at("code") == "batch_changed"
+  } else if @draft.log.is_empty() {
+    expect reply.text_at("code") == "batch_empty"
+  } else if approves and not @draft.entries.any(it => it.prefix == "") {
+    expect reply.text_at("code") == "no_default"
+  } else {
+    if approves { @versions.push(@draft) }
+    @draft = ModelPlan { entries: copy @versions.last()?.entries else [] }
+    @revision += 1
+    expect reply.status() == (if approves { 201 } else { 200 }) and reply.body == @head()
+  }
+}
+
+fn Model.head(self) -> Text {
+  json.object()
+    .put("revision", @revision)
+    .put("last_version", @versions.size)
+    .put("batch_size", @draft.log.size)
+    .finish()
+}
+
+// `path` is the draft's, or a version's.
+fn ModelPlan.check_log(self, client: TestClient, path: Str) {
+  page = json.parse(client.get("{path}/edits?limit=1000").body)
+  var log = List<Text>()
+  for item in page.at("items").items() {
+    texts = ["old_prefix", "old_chute", "new_prefix", "new_chute", "edited_by"].map(
+      name => copy item.at(name).opt_text() else "-"
+    )
+    log.push("{item.at("revision").int()} {item.at("entry_id").int()} {texts.join(" ")}")
+  }
+
+  expect log == @log
+}
+
+fn ModelPlan.check_lookup(self, client: TestClient, path: Str, code: Str) {
+  reply = client.get("{path}/codes/{code}")
+  if @deciding(code) is some(entry) {
+    expect reply.json_at("entry") == entry.json() and reply.text_at("chute") == entry.chute
+  } else {
+    expect reply.text_at("code") == "no_entry"
+  }
+}
+
+// Reads the file as a sorter would, which takes the first row that matches a code.
+fn ModelPlan.check_file(self, file: Str) {
+  rows = file.lines()[1..].map(line => line.split(',').list())
+  expect rows.size == @entries.size
+  for code in sample_codes {
+    row = rows.first_where(it => it[1] <= code[..it[1].size] <= it[2]) else panic("no row matches")
+    expect @deciding(code) is some(entry) and row[0] == "{entry.id}" and row[3] == entry.chute
+  }
+}
+
+// The seed is the parameter, since drawn lists of steps are short and seldom get to a version.
+test "a long run through the routes agrees with the model" (seed: Int) {
+  set_time_limit(5m)
+  with_server(() => {
+    (sue, ann) = sue_and_ann()
+    var rng = random.new(seed), model = Model {}
+    for _ in 0..40 {
+      match rng.below(20) {
+        0..=7 => model.try_edits(edit rng, ann, "ann")
+        8..=11 => model.try_edits(edit rng, sue, "sue")
+        12..=16 => model.try_decision(edit rng, sue, approves: true)
+        17..=18 => model.try_decision(edit rng, sue, approves: false)
+        else => {
+          kill()
+          start([])
+        }
+      }
+
+      expect ann.get("/draft").body == model.head()
+      expect ann.get("/draft/entries?limit=1000").json_at("items")
+        == "[{model.draft.entries.map(it => it.json()).join(",")}]"
+      model.draft.check_log(ann, "/draft")
+      model.draft.check_lookup(ann, "/draft", sample_codes[rng.below(sample_codes.size)])
+    }
+
+    // Whatever came after it, each version is still the draft that was approved.
+    expect ann.get("/versions").int_at("items.size") == model.versions.size
+    for at, version in model.versions {
+      path = "/versions/{at + 1}"
+      expect ann.get(path).int_at("entry_count") == version.entries.size
+      version.check_log(ann, path)
+      version.check_lookup(ann, path, sample_codes[rng.below(sample_codes.size)])
+      version.check_file(ann.get("{path}/plan.csv").body)
     }
   })
 }
