@@ -38,6 +38,19 @@ claim never uses draft.Draft.approve except [version_routes.approve]
 claim never uses draft.Draft.discard except [version_routes.discard]
 
 fn add_routes(edit router: http.Router<Text>) {
+  // Every other route needs a session, including any that's added later.
+  claim before http.Router.adds(_, route, _) {
+    route.entry is :credential | :staff
+      or route.text == "POST /session"
+      or route.text == "GET /healthz"
+  }
+
+  claim before http.Router.adds(_, route, _) {
+    if route.text == "POST /draft/approve" or route.text == "POST /draft/discard" {
+      route.entry is :staff
+    }
+  }
+
   sessions.add_routes(edit router)
   account_routes.add_routes(edit router)
   draft_routes.add_routes(edit router)

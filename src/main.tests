@@ -600,6 +600,22 @@ test "a supervisor discards a batch, and the draft goes back to the last version
   })
 }
 
+test "an approval or a discard that's sent again with its key leaves the next batch alone" {
+  with_server(() => {
+    sue = sign_in("sue")
+    (keyed, approves) = (sue.with_header("idempotency-key", "k"), each(true, false))
+    seen = apply(sue, [add("", "A")])
+    first = if approves { approve(keyed, seen) } else { discard(keyed, seen) }
+    expect first.int_at("revision") == seen + 1
+
+    _ = apply(sue, [add("1", "LATER")])
+    before = draft_state(sue)
+    again = if approves { approve(keyed, seen) } else { discard(keyed, seen) }
+    expect again.status() == first.status() and again.body == first.body
+    expect draft_state(sue) == before
+  })
+}
+
 test "a batch is approved or discarded, and not both" {
   with_server(() => {
     sue = sign_in("sue")
