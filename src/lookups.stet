@@ -35,9 +35,7 @@ fn route(entries: Plan, typed: Str) -> Routing {
 
   code = postal.parse_code(typed)
     else fail error.bad_request("A postal code has {postal.code_length} digits.")
-  prove every _, entry in entries { entry.prefix.matches(code) == entry.prefix.begins(typed) } by {
-    postal.matches_what_it_begins(entry.prefix, typed, code)
-  }
+  prove every _, entry in entries { entry.prefix.matches(code) == entry.prefix.begins(typed) }
 
   id = deciding_id(entries, code)
     else fail error.new(404, "No entry matches that code.", code: "no_entry")

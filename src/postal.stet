@@ -55,7 +55,7 @@ pub fn PrefixRange.matches(self, code: Code) -> Bool {
 // The other claims about routing all speak of `matches`, so this ties its division to the digits.
 pub proof fn matches_what_it_begins(range: PrefixRange, typed: Str, code: Code) {
   require typed.size == 5, is_digits(typed), code == value_of_digits(typed, 10)
-  claim range.matches(code) == range.begins(typed) by { cases range.length }
+  claim range.matches(code) == range.begins(typed)
 }
 
 // Returns the lowest code that both ranges match with prefixes of the same length.

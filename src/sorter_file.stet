@@ -50,7 +50,7 @@ pub fn write(entries: Plan) -> csv.Writer {
   sheet.write_row(header)
   proof csv.written_table_grows(sheet.pending_text(), "", table, 0, sheet)
   for at, row in listed {
-    invariant not sheet.escapes_formulas() and sheet.separator_byte() == ','
+    // The text so far is the header and the rows before this one.
     invariant csv.is_written_table(sheet.pending_text(), table[..at + 1], ',', false)
 
     spec before = sheet.pending_text()
