@@ -15,7 +15,7 @@
 3. A refused edit leaves the plan exactly as it was.
 4. An approved plan has a chute for every code.
 5. Only a supervisor approves a batch, and no edit gets into it after they've looked.
-6. Versions are numbered 1, 2, 3 and so on, and a version never changes.
+6. Versions are numbered 1, 2, 3 and so on, and a version never changes. Nor does its batch's log.
 7. Nobody sees or edits the plan unless they're signed in, and a session that has ended stays ended.
 
 ## Other rules
@@ -31,6 +31,8 @@
 - The draft starts empty, and may lack a default until it's approved. A code that nothing in it
   matches gets 404 `no_entry`.
 - A batch is approved or discarded whole. A discarded batch isn't kept.
+- If another program leaves the stored draft ambiguous, it can't be approved, and edits get 500
+  until one mends it or the batch is discarded.
 - A chute's name is 1 to 32 letters, digits or hyphens, and case matters. There's no list of chutes
   to check it against.
 - A plan has at most 50,000 entries, and a request at most 1,000 edits.

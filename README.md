@@ -64,17 +64,42 @@ A refused edit gets 409, with its `edit_index` (from 0) and a `code` of `ambiguo
 
 ## What's proved, and what's tested
 
-These are proved of the code that works on a plan in memory, for every plan and every postal code:
-- No matching entry is longer than the one that decides a code. In an unambiguous plan, none of the same length has another chute.
-- Edits never make an unambiguous plan ambiguous. An edit is refused as ambiguous only if it is, and the entry that's found really does conflict with it.
-- An accepted edit does what it says to one entry, and leaves the others alone. If any edit in a request is refused, the draft is exactly as it was.
-- An approval succeeds just when the revision is current, the batch has edits and the plan has a default. Every code then has a chute, and the version's number is the last plus one.
+### Proved
+These hold for every plan, postal code and request.
 
-These are checked at run time. The whole draft is checked for ambiguity before every save, by a check that's proved to be exact. The database refuses to update or delete a version's rows.
+**Routing**
+- A code is accepted just when it's five digits, and a prefix matches just the codes that begin with it. A range is read as it's written, and reads back the same from the text that's stored.
+- A lookup in a plan gives the longest entry that matches, and that entry's chute. It's refused only if the code is malformed or nothing matches. In an unambiguous plan, no entry of that length gives another chute.
+- The sorter's file has one row for each entry, with its prefixes' leading zeros, and the first row that matches a code is the entry that a lookup gives.
 
-These are only tested:
-- Reading prefixes and codes, and that a prefix matches the codes that begin with it. That's tried for every code and each of its prefixes.
-- Applying a request's edits in order, loading and saving plans, the replies, the batch's log and the sorter's file.
-- Sessions and roles.
-- Edits and approvals that race, also across two real servers, and an approval that meets a crash or a lost reply.
+**Editing**
+- Edits never make an unambiguous plan ambiguous, or take it past its limit of entries. An edit is refused only if it's ambiguous, its entry is missing or the plan is full. The conflict that's found is a real one.
+- An accepted edit does what it says to one entry, and leaves the others alone. A new entry's id is above every earlier revision.
+- A request does just what its edits would do one at a time, in order. It's refused only at the first edit that would be, with that edit's index and reason, and the draft is then exactly as it was.
+
+**Batches and versions**
+- Any change to the draft raises its revision, and a batch counts each of its edits. A new version has the last one's number plus one, and no edit comes in with its approval. These are proved where the draft is saved, so they cover any route that's added.
+- An approval succeeds just when the supervisor's revision is current, the batch has edits, and the plan has a default and is unambiguous. Every code then has a chute.
+- The entries that are sent to the database for a version are exactly those of a draft that was approved.
+- A discard succeeds just when the revision is current and the batch has edits. It puts back the plan that was read for the last version.
+
+**Access**
+- Every route but signing in and the health check is declared to need a session, and approving and discarding to need a supervisor's.
+
+The proofs stop at the database and at the server library. They don't cover what a statement stores or returns, locking, how a reply or a refusal becomes JSON, or whose a session is. They say nothing about a request that panics or runs out of memory.
+
+### Checked at run time
+The server checks the whole draft for ambiguity before every save, and again as it's approved, by a check that's proved to be exact. So no version is ambiguous, even if another program has damaged the draft.
+
+The database checks these for any program that writes to it. Each is tested with a write that breaks it.
+- A new version has the next number, exactly the draft's entries, and a default.
+- A version, its entries and its batch's log can't be changed, deleted or added to.
+- Each update of the draft's counters raises its revision.
+
+It doesn't check for ambiguity, and a role that may alter its tables can turn these checks off.
+
+### Only tested
+- The SQL that loads and saves plans, which version a route reads, the replies and the batch's log. Long random runs of edits, approvals, discards and restarts go through the routes, and are compared with a plain model.
+- Sessions, their limits, and who has which role.
+- Edits and approvals that race, also across two real servers, requests that are sent twice, and an approval that meets a crash or a lost reply.
 - The largest plan, of 50,000 entries. At that size an edit or an approval takes about a second, and a lookup under a tenth of one.

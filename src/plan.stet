@@ -3,7 +3,8 @@ import json { Json }
 import sql { Row }
 import ./postal { Code, PrefixRange }
 
-// These characters need no quoting, and mean nothing to a spreadsheet that opens an export.
+// These characters need no quoting, and can't call a function in a spreadsheet that opens an
+// export.
 pub type Chute = Text
   where 1 <= it.size <= 32 and it.bytes.all(c => c.is_letter() or c.is_digit() or c == '-'),
     "must be 1 to 32 letters, digits or hyphens"
