@@ -7,7 +7,9 @@ import sql
 import tasks
 import server/access_test { Customer }
 import server/db { Schema }
-import server/scenarios { Reply, TestClient, anonymous, as_user, becomes_true, kill, start, wait }
+import server/scenarios {
+  Call, Reply, TestClient, anonymous, as_user, becomes_true, kill, start, wait,
+}
 import server/test_db
 
 with scenarios
@@ -192,6 +194,36 @@ test "a new password ends the old one's sessions, and a restart doesn't undo it"
     start([])
     expect try_password("sue", "password of sue").status() == 401
     expect try_password("sue", "a better secret").status() == 201
+  })
+}
+
+// Sends `write` with a body that takes a second to arrive, and calls `meanwhile` once the server
+// has seen whose it is. Returns the write's status.
+fn interrupted(write: Call, meanwhile: concurrent fn()) -> Int {
+  statuses = tasks.map_index(2, i => {
+    if i == 0 { return write.send().status() }
+    wait(300ms)
+    meanwhile()
+    0
+  })
+
+  statuses[0]
+}
+
+fn change_password(client: TestClient, name: Str) -> Reply {
+  change = json.object().put("old_password", "password of {name}")
+  client.put("/password", change.put("new_password", "a better secret").finish())
+}
+
+test "a new password stops a stolen session from adding a supervisor" {
+  with_server(() => {
+    (sue, thief) = (sign_in("sue"), sign_in("sue").with_slow_body(1s))
+    way_back = `{"name":"eve","role":"supervisor","password":"password of eve"}`
+    status = interrupted(thief.new_request("POST", "/accounts", way_back), () => {
+      expect change_password(sue, "sue").status() == 204
+    })
+
+    expect status == 401 and try_password("eve", "password of eve").status() == 401
   })
 }
 
