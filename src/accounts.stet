@@ -1,4 +1,7 @@
 // The people who may sign in, and their roles.
+//
+// A function here that takes away someone's access has to end their sessions too. An account is
+// read as a request arrives, but only its session is checked again as it saves.
 import error
 import json { Json }
 import settings
@@ -6,6 +9,7 @@ import sql { Row }
 import server/account
 import server/db
 import server/http
+import server/session
 import server/tables
 
 // In order of rank, since the server library knows a role by its number.
@@ -48,6 +52,8 @@ pub fn name_and_hash(name: Str) -> (Text, Text)? {
 }
 
 pub fn replace_password(name: Str, old_hash: Str, new_hash: Str) {
+  claim if succeeds { session.end_all(name) returned _ }
+
   changed = db.execute("""
     update {Accounts.rows()} set password_hash = {new_hash}
     where name = {name} and password_hash = {old_hash}
@@ -96,6 +102,8 @@ pub fn add(_: Supervisor, name: Str, role: Role, password_hash: Str) {
 
 // The row stays, so that nobody else gets a name that's in the plan's history.
 pub fn close(_: Supervisor, name: Str) {
+  claim if succeeds { session.end_all(name) returned _ }
+
   db.transaction(tx => {
     tx.must_change("update {Accounts.rows()} set is_closed = true where name = {name}")
     supervisors = tx.all<Text>(

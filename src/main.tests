@@ -703,6 +703,55 @@ fn set_up_shift(name: Str) -> Customer {
   }
 }
 
+type Ending = none_at_all | sign_out | sign_out_everywhere | by_supervisor | closing | new_password
+
+// Ends one of tom's sessions, or all of them.
+fn Ending.carry_out(self, tom: TestClient, sue: TestClient) {
+  reply = match self {
+    :none_at_all => return
+    :sign_out => tom.delete("/session")
+    :sign_out_everywhere => sign_in("tom").delete("/sessions")
+    :by_supervisor => sue.delete("/accounts/tom/sessions")
+    :closing => sue.delete("/accounts/tom")
+    :new_password => change_password(sign_in("tom"), "tom")
+  }
+
+  expect reply.status() == 204
+}
+
+// Each row has a method, a path and a body, and the status that a supervisor gets for them.
+const writes: List<(Text, Text, Text, Int)> = [
+  ("POST", "/draft/edits", `{"edits":[{"op":"remove","id":1}]}`, 200),
+  ("POST", "/draft/approve", `{"revision":1}`, 201),
+  ("POST", "/draft/discard", `{"revision":1}`, 200),
+  ("POST", "/accounts", `{"name":"eve","role":"supervisor","password":"password of eve"}`, 201),
+  ("DELETE", "/accounts/ann", `{"padding":"so that it's slow"}`, 204),
+]
+
+test "however a session ends, its requests that are under way change no plan or account" {
+  set_time_limit(5m)
+  with_server(() => {
+    (sue, _) = sue_and_ann()
+    expect add_account(sue, "tom", "supervisor").status() == 201
+    _ = apply(sue, [add("", "A")])
+    tom = sign_in("tom")
+
+    ending = each(Ending.all)
+    (method, path, body, usual) = writes[each(0..writes.size)]
+    before = (draft_state(sue), other_accounts())
+    write = tom.with_slow_body(1s).new_request(method, path, body)
+    status = interrupted(write, () => ending.carry_out(tom, sue))
+
+    has_ended = ending != :none_at_all
+    expect status == if has_ended { 401 } else { usual }
+    expect ((draft_state(sue), other_accounts()) == before) == has_ended
+  })
+}
+
+fn other_accounts() -> Text {
+  "{test_db.rows("select name, is_closed from account where name <> 'tom' order by name")}"
+}
+
 // This finds each route by itself, including any that's added later. Everyone shares the one plan.
 test "each route keeps to its roles" {
   set_time_limit(5m)
