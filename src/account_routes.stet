@@ -39,11 +39,7 @@ fn add(supervisor: Supervisor, request: Request, new: NewAccount) -> Response {
   http.empty(201)
 }
 
-// A closed account can't use its sessions anyway. Ending them stops its writes that are under way.
-fn close(supervisor: Supervisor, name: Name) {
-  accounts.close(supervisor, name)
-  session.end_all(name)
-}
+fn close(supervisor: Supervisor, name: Name) { accounts.close(supervisor, name) }
 
 // This is for a terminal that someone has left signed in.
 fn sign_out(_: Supervisor, name: Name) {
@@ -53,7 +49,7 @@ fn sign_out(_: Supervisor, name: Name) {
 
 data PasswordChange is Json { old_password: account.Password, new_password: account.Password }
 
-// All of the caller's sessions end, since each is tied to the password that began it.
+// All of the caller's sessions end, including this one.
 fn change_password(caller: SignedIn<Text>, request: Request, change: PasswordChange) {
   _ = account.change_password_with_rules(
     request,

@@ -59,6 +59,7 @@ pub fn replace_password(name: Str, old_hash: Str, new_hash: Str) {
     where name = {name} and password_hash = {old_hash}
     """)
   if changed == 0 { fail error.conflict("The password has just been changed.") }
+  session.end_all(name)
 }
 
 // ## The first supervisor
@@ -113,4 +114,6 @@ pub fn close(_: Supervisor, name: Str) {
       fail error.conflict("The last supervisor's account can't be closed.", code: "last_supervisor")
     }
   })
+
+  session.end_all(name)
 }
