@@ -576,6 +576,45 @@ test "the database keeps an approved batch as it was, and never lets the revisio
   })
 }
 
+test "the database keeps an approved batch while the draft is being reset" {
+  with_server(() => {
+    _ = publish(sign_in("sue"), [add("", "A")])
+    expect broken_rule(["delete from draft", "delete from plan_edit"]) is not none
+  })
+}
+
+test "the database doesn't take a program's word that a version is new" {
+  with_server(() => {
+    _ = publish(sign_in("sue"), [add("", "A")])
+    is_new: Sql = "select set_config('sort_plan.new_version', '1', true)"
+    expect broken_rule([is_new, "insert into version_entry values (1, 99, '2', 'LATE')"])
+      == "version_takes_no_more"
+  })
+}
+
+test "an edit that another program is logging can't join a batch after its approval" {
+  with_server(() => {
+    sue = sign_in("sue")
+    seen = apply(sue, [add("", "A")])
+    logs = tasks.map_index(2, i => {
+      if i == 0 { log_edit_slowly(1) } else { expect approve(sue, seen).status() == 201 }
+      sue.get("/versions/1/edits").body
+    })
+
+    expect logs[1] == sue.get("/versions/1/edits").body
+  })
+}
+
+// A transaction can't sleep, so this stays open by making many round trips.
+fn log_edit_slowly(version: Int) {
+  with db.Pool = db.new_pool(), db.Db = test_db.of_scene() {
+    db.read_committed(tx => {
+      tx.execute(db.unchecked(log_edit(version)))
+      for _ in 0..100 { _ = tx.one<Int>("select 1") }
+    })
+  }
+}
+
 test "a draft that another program made ambiguous isn't approved until it's mended" {
   with_server(() => {
     sue = sign_in("sue")
