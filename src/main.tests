@@ -592,6 +592,59 @@ test "the database doesn't take a program's word that a version is new" {
   })
 }
 
+// Whatever the triggers read, a program that may write rows could change or hide first.
+test "no groundwork lets another program rewrite what's approved, or forge a version" {
+  set_time_limit(5m)
+  with_server(() => {
+    sue = sign_in("sue")
+    _ = publish(sue, [add("", "A")])
+    _ = apply(sue, [add("1", "B")])
+
+    groundwork: List<List<Sql>> = [
+      [],
+      ["set constraints all immediate"],
+      ["select set_config('sort_plan.new_version', '1', true)"],
+      ["delete from draft"],
+      ["truncate draft"],
+      ["delete from draft", "insert into draft values (true, 0, 0, 0)"],
+      ["update draft set revision = revision + 1, last_version = 0"],
+      ["update version set entry_count = 9"],
+      ["create temp table draft on commit drop as select 0 as last_version"],
+      ["create temp table version on commit drop as select 1 as number, 9 as entry_count"],
+      ["create temp table version_entry (like version_entry) on commit drop"],
+      ["create temp table draft_entry on commit drop as select * from draft_entry where id = 1"],
+    ]
+
+    // These name the schema, to get past the temporary tables.
+    end: Sql = "update public.draft set revision = revision + 1, batch_size = 0, last_version = 2"
+    harms: List<List<Sql>> = [
+      ["insert into public.version_entry values (1, 99, '2', 'LATE')"],
+      ["update public.version_entry set chute = 'C'"],
+      ["delete from public.version_entry"],
+      ["insert into plan_edit values (99, 1, 1, null, null, '', 'A', 'sue', now())"],
+      ["update plan_edit set edited_at = now() where version = 1"],
+      ["delete from plan_edit where version = 1"],
+      ["delete from public.draft", "insert into public.draft values (true, 0, 1, 0)"],
+      [
+        end,
+        "insert into public.version values (2, 1, 'sue', now())",
+        "insert into public.version_entry values (2, 1, '', 'A')",
+      ],
+      [
+        end,
+        "insert into public.version values (2, 2, 'sue', now())",
+        "insert into public.version_entry select 2, * from public.draft_entry",
+        "set constraints all immediate",
+        "insert into public.version_entry values (2, 99, '2', 'LATE')",
+      ],
+    ]
+
+    for first in groundwork {
+      for harm in harms { expect broken_rule(first + harm) is not none }
+    }
+  })
+}
+
 test "an edit that another program is logging can't join a batch after its approval" {
   with_server(() => {
     sue = sign_in("sue")
