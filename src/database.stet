@@ -89,6 +89,10 @@ pub Migrations is db.Schema {
     db_rules.on_update("revision_rises", "draft", "new.revision > old.revision").ignorable(),
     db_rules.on_update("plan_edit_is_final", "plan_edit", "false").ignorable(),
     check_batch_is_open.ignorable(),
+    db_rules.on_delete("draft_is_kept", "draft", "false").ignorable(),
+    count_new_entries.ignorable(),
+    hold_batch_open.ignorable(),
+    ignore_temp_tables.ignorable(),
   ]
 }
 
@@ -132,7 +136,7 @@ const check_new_version = db.step(
     """,
 )
 
-// Only the transaction that adds a version may add its entries. The setting ends along with it.
+// This adds the trigger. `count_new_entries` replaces its function.
 const check_new_entries = db.step(
   "check_new_entries",
   """
@@ -157,7 +161,7 @@ const check_new_entries = db.step(
     """,
 )
 
-// An approved batch is part of its version, so only the open one gains or loses edits.
+// This adds the triggers. `hold_batch_open` replaces their function.
 const check_batch_is_open = db.step(
   "check_batch_is_open",
   """
@@ -175,5 +179,55 @@ const check_batch_is_open = db.step(
     referencing old table as changed for each statement execute function check_batch_is_open();
     create trigger check_truncated_edits before truncate on plan_edit
     for each statement execute function check_batch_is_open()
+    """,
+)
+
+// A version is full by the time that it's committed, so it has no room for another entry.
+const count_new_entries = db.step(
+  "count_new_entries",
+  """
+    create or replace function check_new_entries() returns trigger
+    language plpgsql set search_path from current as $$
+    declare grown bigint;
+    begin
+      for grown in select distinct version from added loop
+        perform require_rule('version_takes_no_more',
+          (select count(*) from version_entry where version = grown)
+          <= (select entry_count from version where number = grown));
+      end loop;
+      return null;
+    end $$;
+    drop trigger note_new_version on version;
+    drop function note_new_version()
+    """,
+)
+
+// An approved batch is part of its version, so only the open one gains or loses edits. The lock
+// keeps it open until they're committed.
+const hold_batch_open = db.step(
+  "hold_batch_open",
+  """
+    create or replace function check_batch_is_open() returns trigger
+    language plpgsql set search_path from current as $$
+    declare open_batch bigint;
+    begin
+      perform require_rule('batch_is_open', tg_op <> 'TRUNCATE');
+      select last_version + 1 into open_batch from draft for share;
+      perform require_rule('batch_is_open', not exists (
+        select 1 from changed where version is distinct from open_batch));
+      return null;
+    end $$
+    """,
+)
+
+// Unless pg_temp is listed, it's searched first, and a writer's temporary table would be checked in
+// place of ours. A step that replaces one of these functions has to list it again.
+const ignore_temp_tables = db.step(
+  "ignore_temp_tables",
+  """
+    select set_config('search_path', current_setting('search_path') || ', pg_temp', true);
+    alter function check_new_version() set search_path from current;
+    alter function check_new_entries() set search_path from current;
+    alter function check_batch_is_open() set search_path from current
     """,
 )

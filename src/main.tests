@@ -543,7 +543,7 @@ test "the database takes a version only if it's the next, is the draft, and has 
 
     extra: Sql = "insert into version_entry values (1, 9, '2', 'C')"
     expect broken_rule([end_batch(1), add_version(1, 2), copy_draft(1), extra])
-      == "version_is_the_draft"
+      == "version_takes_no_more"
     expect broken_rule([end_batch(1), add_version(1, 3), copy_draft(1), extra])
       == "version_is_the_draft"
 
@@ -579,7 +579,9 @@ test "the database keeps an approved batch as it was, and never lets the revisio
 test "the database keeps an approved batch while the draft is being reset" {
   with_server(() => {
     _ = publish(sign_in("sue"), [add("", "A")])
-    expect broken_rule(["delete from draft", "delete from plan_edit"]) is not none
+    expect broken_rule(["delete from draft", "delete from plan_edit"]) == "batch_is_open"
+    expect broken_rule(["delete from draft"]) == "draft_is_kept"
+    expect broken_rule(["truncate draft"]) is not none
   })
 }
 
@@ -605,7 +607,6 @@ test "no groundwork lets another program rewrite what's approved, or forge a ver
       ["set constraints all immediate"],
       ["select set_config('sort_plan.new_version', '1', true)"],
       ["delete from draft"],
-      ["truncate draft"],
       ["delete from draft", "insert into draft values (true, 0, 0, 0)"],
       ["update draft set revision = revision + 1, last_version = 0"],
       ["update version set entry_count = 9"],
@@ -639,8 +640,11 @@ test "no groundwork lets another program rewrite what's approved, or forge a ver
       ],
     ]
 
+    // A mistake in the SQL would give "it failed", and not a rule's name.
     for first in groundwork {
-      for harm in harms { expect broken_rule(first + harm) is not none }
+      for harm in harms {
+        expect broken_rule(first + harm) is some(rule) and rule != "it failed"
+      }
     }
   })
 }
