@@ -7,6 +7,20 @@
   would mean one by one.
 - **What format does the sorter read?** The spec doesn't say, so each version is a CSV file.
 - **May a supervisor approve their own edits?** They may here, since a shift can have just one.
+- **Will any other program write the draft's entries?** None is expected to. Its changes would be
+  approved unseen, since they aren't in the batch and don't raise the revision. It could also store
+  an ambiguous version by itself. If one will, it should use the routes, or the database should
+  refuse such writes.
+- **Must a new account change its first password?** It needn't here, and until it does, the
+  supervisor who set it can edit under that account's name.
+- **Should a repeated entry be refused?** It's accepted here, so after removing `104`, its codes
+  still go to the same chute if it was added twice.
+- **Should an edit be refused if its entry has changed since the editor looked?** Here the later
+  edit stands without a warning.
+- **Will people open the sorter's file in a spreadsheet?** It's written for programs. A spreadsheet
+  may drop a prefix's leading zeros, and read a chute such as `-A1` as a formula.
+- **Should the sorter have a role that can only read?** It uses a staff account here, so whoever has
+  its password can edit the draft.
 
 ## Rules that must always hold
 1. A code goes to the chute of the longest prefix that matches it.
@@ -17,6 +31,7 @@
 5. Only a supervisor approves a batch, and no edit gets into it after they've looked.
 6. Versions are numbered 1, 2, 3 and so on, and a version never changes. Nor does its batch's log.
 7. Nobody sees or edits the plan unless they're signed in, and a session that has ended stays ended.
+   Once it's ended, none of its requests changes the plan or an account, even one that's under way.
 
 ## Other rules
 - Entries of one length may overlap, or even repeat, if they have the same chute. The oldest is then
@@ -25,20 +40,23 @@
 - Each edit in a request has to leave the draft unambiguous. So to give two overlapping entries a
   new chute, remove one first.
 - If an edit conflicts with several entries, the refusal names one. An entry that the same request
-  added is named without an id.
+  added is named without an id, and one that it replaced is shown as it would have become.
 - An entry keeps its id when it's replaced, and an id is never used twice, so ids have gaps.
-- If two people replace the same entry, the later edit stands, and the batch shows both.
+- If two people replace the same entry, the batch shows both edits.
 - The draft starts empty, and may lack a default until it's approved. A code that nothing in it
   matches gets 404 `no_entry`.
 - A batch is approved or discarded whole. A discarded batch isn't kept.
 - If another program leaves the stored draft ambiguous, it can't be approved, and edits get 500
-  until one mends it or the batch is discarded.
+  until one mends it or the batch is discarded. Lookups still answer, by the oldest entry. A stored
+  entry that can't be read gives 500 for all of those, and has to be mended in the database.
 - A chute's name is 1 to 32 letters, digits or hyphens, and case matters. There's no list of chutes
   to check it against.
 - A plan has at most 50,000 entries, and a request at most 1,000 edits.
-- A session ends after 15 idle minutes or 12 hours in all, and when its password changes. An account
-  has at most 20, and a new one beyond that ends the least recently used.
-- The sorter fetches its file with an ordinary staff account.
+- A batch may have any number of edits.
+- A session ends after 14 to 15 idle minutes or 12 hours in all, and when its password changes. An
+  account has at most 20, and a new one beyond that ends the least recently used.
+- A request to sign someone out is carried out even if its own session ends while it's under way.
+- The health check says that the server is up, even while its database is down.
 - An account's name is 1 to 64 of a-z, 0-9, `-`, `_` and `.`, and doesn't begin with a dot. Signing
   in ignores its case. A password has at least 8 characters, and isn't a common one.
 - A role never changes, and a closed account's name is never used again. The last supervisor's
