@@ -53,7 +53,7 @@
   to check it against.
 - A plan has at most 50,000 entries, and a request at most 1,000 edits.
 - A batch may have any number of edits.
-- A session ends after 14 to 15 idle minutes or 12 hours in all, and when its password changes. An
+- A session ends after about 15 idle minutes or 12 hours in all, and when its password changes. An
   account has at most 20, and a new one beyond that ends the least recently used.
 - A request to sign someone out is carried out even if its own session ends while it's under way.
 - The health check says that the server is up, even while its database is down.
