@@ -1,11 +1,4 @@
-fn plan_of(rows: [(Str, Str)]) -> Plan {
-  var plan = Plan()
-  for at, (prefix, chute) in rows {
-    plan[at + 1] = Entry { prefix: PrefixRange.read(prefix) else panic("it's a range"), chute }
-  }
-
-  plan
-}
+import ./samples { plan_of }
 
 test "the longest prefix decides, whatever order the entries are in" {
   plan = plan_of([("104", "C"), ("", "A"), ("10400-10409", "D"), ("10-14", "B")])

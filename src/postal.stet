@@ -58,6 +58,14 @@ pub proof fn matches_what_it_begins(range: PrefixRange, typed: Str, code: Code) 
   claim range.matches(code) == range.begins(typed)
 }
 
+// Returns the first and the last code that the range matches.
+pub fn PrefixRange.codes(self) -> (Int, Int) {
+  claim every code: Code { @matches(code) == (result.0 <= code <= result.1) }
+
+  width = ten_to_the(code_length - @length)
+  (@first * width, (@last + 1) * width - 1)
+}
+
 // Returns the lowest code that both ranges match with prefixes of the same length.
 pub fn PrefixRange.tie_with(self, other: PrefixRange) -> Code? {
   claim if result is some(code) {
