@@ -14,6 +14,7 @@ import ./database
 import ./draft_routes
 import ./lookups
 import ./refusals
+import ./reports
 import ./sessions
 import ./version_routes
 import ./draft_store
@@ -56,6 +57,7 @@ fn add_routes(edit router: http.Router<Text>) {
   draft_routes.add_routes(edit router)
   version_routes.add_routes(edit router)
   lookups.add_routes(edit router)
+  reports.add_routes(edit router)
   router.health("/healthz", () => true)
 }
 

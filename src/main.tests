@@ -760,6 +760,47 @@ test "a batch is approved or discarded, and not both" {
   })
 }
 
+// ## Reports
+
+test "the idle entries of the draft and of a version are listed by id, a page at a time" {
+  with_server(() => {
+    (sue, ann) = sue_and_ann()
+    expect ann.get("/draft/idle").body == `{"revision":0,"items":[]}`
+    _ = publish(sue, [add("", "A"), add("1", "B"), add("10-19", "C"), add("15", "C")])
+
+    // Replacing entry 2 moves its row to the end of the table.
+    _ = apply(ann, [put(2, "1", "D"), add("", "A")])
+    first = ann.get("/draft/idle?limit=2")
+    expect first.int_at("revision") == 7
+    expect first.json_at("items")
+      == `[{"id":2,"prefix":"1","chute":"D"},{"id":4,"prefix":"15","chute":"C"}]`
+    expect ann.get("/draft/idle?limit=1&after={first.text_at("next")}").body
+      == `{"revision":7,"items":[{"id":7,"prefix":"","chute":"A"}]}`
+
+    expect ann.get("/versions/latest/idle").body
+      == `{"items":[{"id":2,"prefix":"1","chute":"B"},{"id":4,"prefix":"15","chute":"C"}]}`
+    expect ann.get("/versions/2/idle").status() == 404
+  })
+}
+
+const report_names: List<Text> = ["idle"]
+
+test "a report refuses a limit or a cursor just as the list of entries does" {
+  with_server(() => {
+    sue = sign_in("sue")
+    _ = apply(sue, [add("", "A"), add("1", "B")])
+    foreign = sue.get("/draft/edits?limit=1").text_at("next")
+    for list in report_names + ["entries"] {
+      for query in ["limit=0", "limit=1001", "limit=x", "after=B", "after=1", "after={foreign}"] {
+        expect sue.get("/draft/{list}?{query}").status() == 400
+      }
+
+      expect sue.get("/draft/{list}?after={list}.").status() == 400
+      expect sue.get("/draft/{list}?after=&limit=1000").body == sue.get("/draft/{list}").body
+    }
+  })
+}
+
 // ## Access
 
 fn set_up_shift(name: Str) -> Customer {
@@ -781,6 +822,9 @@ fn set_up_shift(name: Str) -> Customer {
   _ = apply(staff, [add("3", "D")])
   for path in ["", "/edits", "/plan.csv", "/codes/10000"] { _ = staff.get("/versions/1{path}") }
   _ = staff.get("/draft/codes/10000")
+  for report in report_names {
+    for plan in ["/draft", "/versions/1"] { _ = staff.get("{plan}/{report}?after={report}.0") }
+  }
 
   Customer {
     people: [supervisor, staff],
@@ -864,6 +908,12 @@ test "someone who isn't signed in can't read or edit the plan" {
 
     for path in ["", "/1", "/1/edits", "/1/plan.csv", "/1/codes/10000"] {
       expect anonymous().get("/versions{path}").status() == 401
+    }
+
+    for name in report_names {
+      for plan in ["/draft", "/versions/1"] {
+        expect anonymous().get("{plan}/{name}").status() == 401
+      }
     }
   })
 }
