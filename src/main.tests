@@ -682,6 +682,7 @@ test "a draft that another program made ambiguous isn't approved until it's mend
 
     expect approve(sue, seen).status() == 500 and send(sue, [add("2", "D")]).status() == 500
     expect sue.get("/versions").int_at("items.size") == 0
+    expect runs_of(sue.get("/draft/moves?chute=B")) == ["10000-19999 - B"]
     expect publish(sue, [remove(3)]) == 1
   })
 }
@@ -762,6 +763,100 @@ test "a batch is approved or discarded, and not both" {
 
 // ## Reports
 
+// Writes each run as "first-last from to", with a dash for no chute.
+fn runs_of(reply: Reply) -> List<Text> {
+  page = json.parse(reply.body)
+  page.at("items").items().map(run => {
+    (from, to) = (run.at("from").opt_text() else "-", run.at("to").opt_text() else "-")
+    "{run.at("first").text()}-{run.at("last").text()} {from} {to}"
+  })
+}
+
+test "moves compare with the version before, or with any that's asked for" {
+  with_server(() => {
+    (sue, ann) = sue_and_ann()
+    expect ann.get("/draft/moves").body == `{"revision":0,"since":null,"moved":0,"items":[]}`
+    expect ann.get("/draft/moves?since=latest").status() == 404
+    _ = publish(sue, [add("", "A")])
+    _ = publish(sue, [add("001", "B")])
+    _ = apply(ann, [put(3, "001", "C")])
+
+    everything = `[{"first":"00000","last":"99999","from":null,"to":"A"}]`
+    expect ann.get("/versions/1/moves").body
+      == `{"since":null,"moved":100000,"items":` + everything + "}"
+    for (path, since, run) in [
+      ("/draft/moves", 2, "00100-00199 B C"),
+      ("/draft/moves?since=1", 1, "00100-00199 A C"),
+      ("/versions/latest/moves", 1, "00100-00199 A B"),
+      ("/versions/1/moves?since=2", 2, "00100-00199 B A"),
+    ] {
+      reply = ann.get(path)
+      expect reply.int_at("since") == since and reply.int_at("moved") == 100
+      expect runs_of(reply) == [run]
+    }
+
+    for name in ["0", "3", "-1", "x", "99999999999999999999"] {
+      expect ann.get("/versions/{name}/moves").status() == 404
+      expect ann.get("/versions/1/moves?since={name}").status() == 404
+    }
+
+    expect ann.get("/draft/moves?since=").status() == 404
+  })
+}
+
+test "a chute keeps the runs from or to it, and every page counts all of those" {
+  with_server(() => {
+    sue = sign_in("sue")
+    _ = publish(sue, [add("", "A"), add("1", "B")])
+    _ = apply(sue, [remove(2), add("2", "b"), add("33333", "B")])
+
+    first = sue.get("/draft/moves?chute=B&limit=1")
+    second = sue.get("/draft/moves?chute=B&limit=1&after={first.text_at("next")}")
+    expect runs_of(first) == ["10000-19999 B A"] and runs_of(second) == ["33333-33333 A B"]
+    expect first.int_at("moved") == 10_001 and second.int_at("moved") == 10_001
+    expect not second.contains(`"next"`)
+    for bad in ["", "B%202", "B_2", "B".repeat(33)] {
+      expect sue.get("/draft/moves?chute={bad}").status() == 400
+      expect sue.get("/versions/1/moves?chute={bad}").status() == 400
+    }
+  })
+}
+
+test "an edit between two pages shows in the revision, and hides no move after the cursor" {
+  with_server(() => {
+    sue = sign_in("sue")
+    _ = apply(sue, [add("1", "A"), add("5", "B")])
+    next = sue.get("/draft/moves?limit=1").text_at("next")
+    _ = apply(sue, [add("2", "A")])
+    rest = sue.get("/draft/moves?after={next}")
+    expect rest.int_at("revision") == 3 and runs_of(rest) == ["10000-29999 - A", "50000-59999 - B"]
+  })
+}
+
+test "a page is from one revision, whatever is edited and approved while it's read" {
+  with_server(() => {
+    (sue, ann) = sue_and_ann()
+    _ = publish(sue, [add("", "A")])
+
+    // Each round adds one code at an odd revision, and approves it. The last ends at revision 10.
+    _ = tasks.map_index(3, i => {
+      if i == 0 {
+        for round in 0..4 { _ = publish(sue, [add("0000{round}", "B")]) }
+        return 0
+      }
+
+      var revision = 0
+      while revision < 10 {
+        page = ann.get("/draft/moves")
+        revision = page.int_at("revision")
+        expect page.int_at("since") == revision / 2 and page.int_at("moved") == revision % 2
+      }
+
+      0
+    })
+  })
+}
+
 test "the idle entries of the draft and of a version are listed by id, a page at a time" {
   with_server(() => {
     (sue, ann) = sue_and_ann()
@@ -783,7 +878,7 @@ test "the idle entries of the draft and of a version are listed by id, a page at
   })
 }
 
-const report_names: List<Text> = ["idle"]
+const report_names: List<Text> = ["moves", "idle"]
 
 test "a report refuses a limit or a cursor just as the list of entries does" {
   with_server(() => {
@@ -823,7 +918,9 @@ fn set_up_shift(name: Str) -> Customer {
   for path in ["", "/edits", "/plan.csv", "/codes/10000"] { _ = staff.get("/versions/1{path}") }
   _ = staff.get("/draft/codes/10000")
   for report in report_names {
-    for plan in ["/draft", "/versions/1"] { _ = staff.get("{plan}/{report}?after={report}.0") }
+    for plan in ["/draft", "/versions/1"] {
+      _ = staff.get("{plan}/{report}?after={report}.0&since=1&chute=B")
+    }
   }
 
   Customer {

@@ -7,28 +7,113 @@ import server/verbs { Verbs }
 import ./draft_routes { Paging }
 import ./draft_store
 import ./idle
+import ./moves { Run }
 import ./pages
-import ./plan { NumberedEntry, Plan }
+import ./plan { Chute, NumberedEntry, Plan }
+import ./postal { code_text }
 import ./versions
 
 pub fn add_routes(edit router: http.Router<Text>) {
   router.with(draft_routes.whole_plan, group => {
+    group.query("GET /draft/moves", moves_in_draft)
+    group.query("GET /versions/:version/moves", moves_in_version)
     group.query("GET /draft/idle", idle_in_draft)
     group.query("GET /versions/:version/idle", idle_in_version)
   })
 }
 
-// The plan that a report is about. Only the draft has a revision.
-data Subject { entries: Plan, revision: Int? }
+// The plan that a report is about. Only the draft has a revision. `previous` is the number of the
+// version before it, or 0 if there's none.
+data Subject { entries: Plan, revision: Int?, previous: Int }
 
 fn read_draft(edit tx: Tx) -> Subject {
   head = draft_store.head(edit tx)
-  Subject { entries: draft_store.read_plan(edit tx), revision: head.revision }
+  Subject {
+    entries: draft_store.read_plan(edit tx),
+    revision: head.revision,
+    previous: head.last_version,
+  }
 }
 
 fn read_version(edit tx: Tx, name: Str) -> Subject {
   number = versions.find(edit tx, name).number
-  Subject { entries: versions.read_plan(edit tx, number), revision: none }
+  Subject { entries: versions.read_plan(edit tx, number), revision: none, previous: number - 1 }
+}
+
+// An empty `since` or `chute` is refused. Ignoring it would answer another question.
+data Since { since: Text? }
+Since is http.Query { null_is_none = false }
+
+// Returns the number and the plan of the version to compare with.
+fn Subject.read_base(self, edit tx: Tx, wanted: Since) -> (Int?, Plan) {
+  number = if wanted.since is some(name) { versions.find(edit tx, name).number } else { @previous }
+  if number == 0 { (none, Plan()) } else { (number, versions.read_plan(edit tx, number)) }
+}
+
+// ## Moves
+
+data Filter { chute: Chute? }
+Filter is http.Query { null_is_none = false }
+
+data ShownRun { first: Text, last: Text, from: Chute?, to: Chute? }
+ShownRun is Json { writes_null = true }
+
+fn show_run(run: Run) -> ShownRun {
+  ShownRun { first: code_text(run.first), last: code_text(run.last), from: run.from, to: run.to }
+}
+
+// `since` is `some(none)` if there's no base, so that it's null and isn't left out.
+data MovesPage is Json {
+  revision: Int?,
+  since: Int??,
+  moved: Int,
+  items: List<ShownRun>,
+  next: Text?,
+}
+
+fn moves_page(
+  edit tx: Tx,
+  subject: Subject,
+  since: Since,
+  filter: Filter,
+  paging: Paging,
+) -> MovesPage {
+  (number, base) = subject.read_base(edit tx, since)
+  var runs = moves.between(base, subject.entries)
+  if filter.chute is some(chute) { runs = moves.touching(runs, chute) }
+
+  // The key is a run's last code, so a run that grows across the cursor isn't skipped.
+  page = pages.of("moves", runs, paging.page(), run => Int(run.last), key => key.to_int())
+  MovesPage {
+    revision: subject.revision,
+    since: some(number),
+    moved: moves.count(runs),
+    items: page.items.map(show_run),
+    next: page.next,
+  }
+}
+
+fn moves_in_draft(
+  _: SignedIn<Text>,
+  edit tx: Tx,
+  since: Since,
+  filter: Filter,
+  paging: Paging,
+) -> MovesPage {
+  subject = read_draft(edit tx)
+  moves_page(edit tx, subject, since, filter, paging)
+}
+
+fn moves_in_version(
+  _: SignedIn<Text>,
+  edit tx: Tx,
+  version: Str,
+  since: Since,
+  filter: Filter,
+  paging: Paging,
+) -> MovesPage {
+  subject = read_version(edit tx, version)
+  moves_page(edit tx, subject, since, filter, paging)
 }
 
 // ## Idle entries

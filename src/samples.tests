@@ -1,7 +1,7 @@
 // Plans for the tests of the reports.
 import random
-import ./plan { Entry, Plan }
-import ./postal { PrefixRange }
+import ./plan { Chute, Entry, Plan, deciding_id }
+import ./postal { Code, PrefixRange }
 
 // Each row has a prefix and a chute. Their ids count from 1.
 pub fn plan_of(rows: [(Str, Str)]) -> Plan {
@@ -32,3 +32,5 @@ fn random_prefix(edit rng: random.Rng, length: Int) -> Int {
   for _ in 0..length { prefix = prefix * 10 + [0, 1, 9][rng.below(3)] }
   prefix
 }
+
+pub fn looked_up(plan: Plan, code: Code) -> Chute? { plan[try deciding_id(plan, code)].chute }

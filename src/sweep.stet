@@ -1,6 +1,6 @@
 // Looks up every code at once. A lookup reads the whole plan, and so does painting each entry onto
 // its codes if the entries are wide, so either would take billions of steps on the largest one.
-import ./plan { Plan }
+import ./plan { Chute, Plan }
 import ./postal { code_count }
 
 // An entry, with the first and the last code that it matches.
@@ -37,4 +37,9 @@ pub fn deciding_ids(plan: Plan) -> List<Int?> {
   }
 
   ids
+}
+
+// Returns each code's chute, indexed by the code.
+pub fn chutes(plan: Plan) -> List<Chute?> {
+  deciding_ids(plan).map(decider => decider.map(id => plan[id].chute))
 }
