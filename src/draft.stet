@@ -2,6 +2,7 @@
 // here touches the database.
 import json { Json }
 import sql { Row }
+import ./moves
 import ./plan {
   Entry, NumberedEntry, Plan, check_unambiguous, disagree, has_default, is_unambiguous,
 }
@@ -230,7 +231,10 @@ pub fn Draft.apply_all(edit self, edits: [Edit]) -> List<Change> {
 // ## Deciding on the batch
 // `seen` is the revision that the supervisor looked at.
 
-pub type Undecided = batch_changed | batch_empty | no_default | damaged
+// `confirm_moves` holds the number of codes that really move.
+pub type Undecided = batch_changed | batch_empty | no_default | damaged | confirm_moves(Int)
+
+pub const max_unconfirmed_moves = 10_000
 
 fn Draft.check_batch(self, seen: Int) {
   if seen != @head.revision { fail Undecided.batch_changed }
@@ -242,13 +246,16 @@ fn Draft.check_batch(self, seen: Int) {
 pub type Approved { pub readonly number: Size, pub readonly entries: Plan }
   claim is_unambiguous(@entries) and has_default(@entries)
 
-// Makes the draft's entries the next version, and begins a new batch.
-pub fn Draft.approve(edit self, seen: Int) -> Approved {
-  claim succeeds
-    == (seen == old @head.revision
-      and old @head.batch_size > 0
-      and has_default(@entries)
-      and is_unambiguous(@entries))
+// Makes the draft's entries the next version, and begins a new batch. `base` is the last version's
+// plan, or an empty one if there's none yet, and `expected` is how many codes the supervisor says
+// will move.
+pub fn Draft.approve(edit self, seen: Int, base: Plan, expected: Int?) -> Approved {
+  spec is_fit = seen == old @head.revision
+    and old @head.batch_size > 0
+    and has_default(old @entries)
+    and is_unambiguous(old @entries)
+  claim if succeeds { is_fit }
+  claim if is_fit { succeeds or fails :confirm_moves(_) }
   claim if fails { identical(self, old self) }
   claim identical(@entries, old @entries)
   claim if succeeds {
@@ -275,6 +282,13 @@ pub fn Draft.approve(edit self, seen: Int) -> Approved {
 
   // No edit can cause this, but the draft is read from a database that other programs can write.
   if not check_unambiguous(@entries) { fail Undecided.damaged }
+
+  moved = moves.count(moves.between(base, @entries))
+  is_large = @head.last_version > 0 and moved > max_unconfirmed_moves
+  if (is_large or expected is not none) and expected != moved {
+    fail Undecided.confirm_moves(moved)
+  }
+
   @head = Head { revision: @head.revision + 1, last_version: @head.next_version() }
   Approved { number: @head.last_version, entries: @entries }
 }

@@ -379,8 +379,10 @@ test "a typed code shows its chute in the draft, and the entry that decides it" 
 
 // ## Versions
 
-fn approve(client: TestClient, revision: Int) -> Reply {
-  client.post("/draft/approve", json.object().put("revision", revision).finish())
+fn approve(client: TestClient, revision: Int, moved: Int? = none) -> Reply {
+  var body = json.object().put("revision", revision)
+  if moved is some(count) { body = body.put("moved", count) }
+  client.post("/draft/approve", body.finish())
 }
 
 // Applies the edits and approves them. Returns the new version's number.
@@ -751,8 +753,12 @@ test "a batch is approved or discarded, and not both" {
     _ = publish(sue, [add("", "OLD")])
     seen = apply(sue, [put(1, "", "NEW")])
     approver = each(0, 1)
-    replies =
-      tasks.map_index(2, i => if i == approver { approve(sue, seen) } else { discard(sue, seen) })
+    replies = tasks.map_index(2, i => if i == approver {
+      approve(sue, seen, 100_000)
+    } else {
+      discard(sue, seen)
+    })
+
     expect replies.count(reply => reply.status() == 409) == 1
 
     chute = if replies[approver].status() == 201 { "NEW" } else { "OLD" }
@@ -857,6 +863,39 @@ test "a page is from one revision, whatever is edited and approved while it's re
   })
 }
 
+// Writes each row as "chute codes gained lost", and then "new" if it is.
+fn chutes_of(reply: Reply) -> List<Text> {
+  page = json.parse(reply.body)
+  page.at("items").items().map(row => {
+    counts = ["codes", "gained", "lost"].map(name => "{row.at(name).int()}").join(" ")
+    "{row.at("chute").text()} {counts}{if row.at("new").bool() { " new" } else { "" }}"
+  })
+}
+
+test "the chutes of both plans are listed in ASCII order, a page at a time" {
+  with_server(() => {
+    (sue, ann) = sue_and_ann()
+    expect ann.get("/draft/chutes").body == `{"revision":0,"since":null,"items":[]}`
+    _ = publish(sue, [add("", "a")])
+    expect ann.get("/versions/1/chutes").body
+      == `{"since":null,"items":[{"chute":"a","codes":100000,"gained":100000,"lost":0,"new":true}]}`
+    _ = publish(sue, [add("10", "9")])
+    _ = apply(ann, [remove(3), add("100-104", "10"), add("2", "Z")])
+
+    first = ann.get("/draft/chutes?limit=2")
+    second = ann.get("/draft/chutes?limit=2&after={first.text_at("next")}")
+    expect chutes_of(first) == ["10 500 500 0 new", "9 0 0 1000"]
+    expect chutes_of(second) == ["Z 10000 10000 0 new", "a 89500 500 10000"]
+    expect second.contains(`{"revision":7,"since":2,`) and not second.contains(`"next"`)
+
+    expect chutes_of(ann.get("/versions/2/chutes")) == ["9 1000 1000 0 new", "a 99000 0 1000"]
+    expect chutes_of(ann.get("/versions/1/chutes?since=latest"))
+      == ["9 0 0 1000", "a 100000 1000 0"]
+    expect ann.get("/draft/chutes?since=3").status() == 404
+    expect ann.get("/draft/idle?after={first.text_at("next")}").status() == 400
+  })
+}
+
 test "the idle entries of the draft and of a version are listed by id, a page at a time" {
   with_server(() => {
     (sue, ann) = sue_and_ann()
@@ -878,7 +917,7 @@ test "the idle entries of the draft and of a version are listed by id, a page at
   })
 }
 
-const report_names: List<Text> = ["moves", "idle"]
+const report_names: List<Text> = ["moves", "chutes", "idle"]
 
 test "a report refuses a limit or a cursor just as the list of entries does" {
   with_server(() => {
@@ -893,6 +932,88 @@ test "a report refuses a limit or a cursor just as the list of entries does" {
       expect sue.get("/draft/{list}?after={list}.").status() == 400
       expect sue.get("/draft/{list}?after=&limit=1000").body == sue.get("/draft/{list}").body
     }
+  })
+}
+
+// ## Approving a large move
+
+// Returns the true number that a refused approval gives.
+fn unconfirmed(reply: Reply) -> Int {
+  expect reply.status() == 409 and reply.text_at("code") == "confirm_moves"
+  reply.int_at("moved")
+}
+
+test "a move of more than 10,000 codes needs their exact number, and a refusal changes nothing" {
+  with_server(() => {
+    sue = sign_in("sue")
+    _ = publish(sue, [add("", "A")])
+    expect publish(sue, [add("1", "B")]) == 2
+
+    seen = apply(sue, [add("2", "B"), add("99999", "B")])
+    before = draft_state(sue)
+    expect unconfirmed(approve(sue, seen)) == 10_001
+    for wrong in [0, 10_000, 10_002, 100_000] {
+      expect unconfirmed(approve(sue, seen, wrong)) == 10_001
+    }
+
+    expect draft_state(sue) == before and sue.get("/versions").int_at("items.size") == 2
+
+    // A refusal doesn't use up the request's key.
+    keyed = sue.with_header("idempotency-key", "k")
+    expect unconfirmed(approve(keyed, seen)) == 10_001
+    for _ in 0..2 {
+      expect approve(keyed, seen, 10_001).int_at("last_version") == 3
+    }
+  })
+}
+
+test "a number that isn't needed still has to be right, and the other refusals come first" {
+  with_server(() => {
+    sue = sign_in("sue")
+    expect approve(sue, 0, 7).text_at("code") == "batch_empty"
+    expect approve(sue, apply(sue, [add("1", "B")]), 7).text_at("code") == "no_default"
+    seen = apply(sue, [add("", "A")])
+    expect approve(sue, seen - 1, 7).text_at("code") == "batch_changed"
+    expect unconfirmed(approve(sue, seen, 0)) == 100_000
+    expect approve(sue, seen, 100_000).status() == 201
+
+    harmless = apply(sue, [add("2", "A")])
+    expect unconfirmed(approve(sue, harmless, 1)) == 0
+    expect approve(sue, harmless, 0).status() == 201
+  })
+}
+
+test "`moved` is a whole number from 0 to 100,000, and only an approval takes it" {
+  with_server(() => {
+    sue = sign_in("sue")
+    _ = apply(sue, [add("", "A")])
+    for bad in ["-1", "100001", "1.5", `"100000"`, "null", "true", "[]", "99999999999999999999"] {
+      expect sue.post("/draft/approve", `{"revision":1,"moved":` + bad + "}").status() == 400
+    }
+
+    expect sue.post("/draft/discard", `{"revision":1,"moved":100000}`).status() == 400
+    expect sue.get("/draft").int_at("revision") == 1
+  })
+}
+
+test "an approval that waits behind another counts its moves from the version that that made" {
+  with_server(() => {
+    sue = sign_in("sue")
+    _ = publish(sue, [add("", "A")])
+    seen = apply(sue, [put(1, "", "B")])
+
+    // Going back to A moves nothing since version 1, but every code since version 2.
+    _ = tasks.map_index(3, i => {
+      if i == 0 {
+        expect approve(sue, seen, 100_000).status() == 201
+        return apply(sue, [put(1, "", "A")])
+      }
+
+      var reply = approve(sue, seen + 2)
+      while reply.text_at("code") == "batch_changed" { reply = approve(sue, seen + 2) }
+      expect unconfirmed(reply) == 100_000
+      0
+    })
   })
 }
 
@@ -913,7 +1034,8 @@ fn set_up_shift(name: Str) -> Customer {
   _ = supervisor.delete("/accounts/{name}-spare/sessions")
 
   _ = publish(supervisor, [add("", "MANUAL"), add("1", "B")])
-  _ = discard(supervisor, apply(staff, [add("2", "C")]))
+  added = apply(staff, [add("2", "C")])
+  _ = discard(supervisor, apply(staff, [put(added, "20", "C"), remove(added)]))
   _ = apply(staff, [add("3", "D")])
   for path in ["", "/edits", "/plan.csv", "/codes/10000"] { _ = staff.get("/versions/1{path}") }
   _ = staff.get("/draft/codes/10000")
@@ -1039,6 +1161,11 @@ const sample_codes: List<Text> = [
   "30000",
 ]
 
+// No prefix above begins or ends between two of these, so the codes there share their lookups.
+const edges = [
+  0, 9_000, 9_900, 9_999, 10_000, 10_001, 10_010, 10_100, 11_000, 12_000, 20_000, 30_000, 100_000,
+]
+
 data Listed { id: Int, prefix: Text, prefixes: List<Text>, chute: Text }
 
 fn Listed.json(self) -> Text {
@@ -1059,6 +1186,22 @@ fn ModelPlan.deciding(self, code: Str) -> Listed? {
   }
 
   none
+}
+
+// The codes from `first` up to `end`, with their chutes in a base and in a plan. A dash is no
+// chute.
+data Stretch { first: Int, end: Int, from: Text, to: Text }
+
+fn ModelPlan.stretches(self, base: ModelPlan) -> List<Stretch> {
+  List.filled_by(edges.size - 1, at => {
+    code = edges[at].zero_pad(5)
+    (from, to) = (base.deciding(code)?.chute else "-", @deciding(code)?.chute else "-")
+    Stretch { first: edges[at], end: edges[at + 1], from, to }
+  })
+}
+
+fn count_codes(stretches: [Stretch], counts: fn(Stretch) -> Bool) -> Int {
+  stretches.filter(counts).sum(it => it.end - it.first)
 }
 
 data Model { revision: Int = 0, draft: ModelPlan = ModelPlan {}, versions: List<ModelPlan> = [] }
@@ -1136,16 +1279,33 @@ fn Model.try_edits(edit self, edit rng: random.Rng, client: TestClient, editor: 
   })
 }
 
-// Approves or discards the batch, usually at the right revision.
+// Approves or discards the batch, usually at the right revision. An approval may give the right
+// number of moves, a wrong one or none.
 fn Model.try_decision(edit self, edit rng: random.Rng, supervisor: TestClient, approves: Bool) {
   seen = if rng.below(5) == 0 { rng.below(@revision + 2) } else { @revision }
-  reply = if approves { approve(supervisor, seen) } else { discard(supervisor, seen) }
+  stretches = @draft.stretches(@versions.last() else ModelPlan {})
+  moved = count_codes(stretches, it => it.from != it.to)
+  given: Int? = match rng.below(6) {
+    0 => rng.below(100_001)
+    1..=2 => none
+    else => moved
+  }
+
+  is_confirmed = if given is some(count) {
+    count == moved
+  } else {
+    @versions.is_empty() or moved <= 10_000
+  }
+
+  reply = if approves { approve(supervisor, seen, given) } else { discard(supervisor, seen) }
   if seen != @revision {
     expect reply.text_at("code") == "batch_changed"
   } else if @draft.log.is_empty() {
     expect reply.text_at("code") == "batch_empty"
   } else if approves and not @draft.entries.any(it => it.prefix == "") {
     expect reply.text_at("code") == "no_default"
+  } else if approves and not is_confirmed {
+    expect unconfirmed(reply) == moved
   } else {
     if approves { @versions.push(@draft) }
     @draft = ModelPlan { entries: copy @versions.last()?.entries else [] }

@@ -50,10 +50,15 @@ fn describe(refused: RefusedEdit, saved: Head) -> EditError {
 
 const whole_body: Str = "body"
 
-pub fn of_edit(refused: RefusedEdit, saved: Head) -> error.Error {
-  body = json.encode(describe(refused, saved))
-  error.with_attachment(error.conflict("an edit was refused"), whole_body, body.into_bytes())
+fn with_body(take failure: error.Error, take body: Text) -> error.Error {
+  error.with_attachment(failure, whole_body, body.into_bytes())
 }
+
+pub fn of_edit(refused: RefusedEdit, saved: Head) -> error.Error {
+  with_body(error.conflict("an edit was refused"), json.encode(describe(refused, saved)))
+}
+
+data MovesError is Json { error: Text, code: Text, moved: Int }
 
 pub fn of_decision(reason: Undecided) -> error.Error {
   match reason {
@@ -65,6 +70,15 @@ pub fn of_decision(reason: Undecided) -> error.Error {
     :no_default =>
       error.conflict("The plan needs a default entry, whose prefix is empty.", code: "no_default")
     :damaged => error.new(500, "the stored draft is ambiguous")
+    :confirm_moves(moved) => {
+      body = MovesError {
+        error: "The batch moves {moved.with_noun("code", "codes")}. Check its moves, and give that number as `moved`.",
+        code: "confirm_moves",
+        moved,
+      }
+
+      with_body(error.conflict("the moves weren't confirmed"), json.encode(body))
+    }
   }
 }
 

@@ -4,6 +4,7 @@ import json { Json }
 import server/db { Tx }
 import server/http { SignedIn }
 import server/verbs { Verbs }
+import ./chutes { Tally }
 import ./draft_routes { Paging }
 import ./draft_store
 import ./idle
@@ -17,6 +18,8 @@ pub fn add_routes(edit router: http.Router<Text>) {
   router.with(draft_routes.whole_plan, group => {
     group.query("GET /draft/moves", moves_in_draft)
     group.query("GET /versions/:version/moves", moves_in_version)
+    group.query("GET /draft/chutes", chutes_in_draft)
+    group.query("GET /versions/:version/chutes", chutes_in_version)
     group.query("GET /draft/idle", idle_in_draft)
     group.query("GET /versions/:version/idle", idle_in_version)
   })
@@ -114,6 +117,33 @@ fn moves_in_version(
 ) -> MovesPage {
   subject = read_version(edit tx, version)
   moves_page(edit tx, subject, since, filter, paging)
+}
+
+// ## Chutes
+
+data ChutesPage is Json { revision: Int?, since: Int??, items: List<Tally>, next: Text? }
+
+fn chutes_page(edit tx: Tx, subject: Subject, since: Since, paging: Paging) -> ChutesPage {
+  (number, base) = subject.read_base(edit tx, since)
+  tallies = chutes.compare(base, subject.entries)
+  page = pages.of("chutes", tallies, paging.page(), tally => tally.chute, key => Chute.of(key))
+  ChutesPage { revision: subject.revision, since: some(number), items: page.items, next: page.next }
+}
+
+fn chutes_in_draft(_: SignedIn<Text>, edit tx: Tx, since: Since, paging: Paging) -> ChutesPage {
+  subject = read_draft(edit tx)
+  chutes_page(edit tx, subject, since, paging)
+}
+
+fn chutes_in_version(
+  _: SignedIn<Text>,
+  edit tx: Tx,
+  version: Str,
+  since: Since,
+  paging: Paging,
+) -> ChutesPage {
+  subject = read_version(edit tx, version)
+  chutes_page(edit tx, subject, since, paging)
 }
 
 // ## Idle entries

@@ -9,6 +9,7 @@ import ./batches { LoggedEdit }
 import ./draft { Draft, Head }
 import ./draft_routes { Paging }
 import ./draft_store
+import ./postal
 import ./refusals
 import ./sorter_file
 import ./versions { Version }
@@ -24,22 +25,31 @@ pub fn add_routes(edit router: http.Router<Text>) {
   })
 }
 
-data Seen is Json { revision: Int }
+type CodeCount = Int where 0 <= it <= postal.code_count
+data Approval { revision: Int, moved: CodeCount? }
+Approval is Json { null_is_none = false }
 
-fn approve(supervisor: Supervisor, edit tx: Tx, seen: Seen) -> Created<Head> {
+// Here and in `discard`, the transaction is serializable, so the version that's read before the
+// lock is still the last.
+fn approve(supervisor: Supervisor, edit tx: Tx, seen: Approval) -> Created<Head> {
   // The supervisor approves the revision that they looked at, and a success means that it's saved.
-  claim before Draft.approve(_, revision) { revision == seen.revision }
+  claim before Draft.approve(_, revision, _, _) { revision == seen.revision }
   claim if succeeds { versions.add returned _ }
 
+  last_version = draft_store.head(edit tx).last_version
+  base = versions.read_plan(edit tx, last_version)
   (approved, saved) = draft_store.update(edit tx, whole => {
-    whole.approve(seen.revision) catch reason { fail refusals.of_decision(reason) }
+    whole.approve(seen.revision, base, seen.moved) catch reason {
+      fail refusals.of_decision(reason)
+    }
   })
 
   versions.add(edit tx, supervisor, approved)
   Created(saved.head)
 }
 
-// The transaction is serializable, so the version that's read before the lock is still the last.
+data Seen is Json { revision: Int }
+
 fn discard(supervisor: Supervisor, edit tx: Tx, seen: Seen) -> Head {
   claim before Draft.discard(_, revision, restored) {
     revision == seen.revision
