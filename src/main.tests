@@ -1017,6 +1017,132 @@ test "an approval that waits behind another counts its moves from the version th
   })
 }
 
+// ## A supervisor checks each batch
+// These steps run in order, on one service.
+
+fn idle_ids(reply: Reply) -> List<Int> {
+  page = json.parse(reply.body)
+  page.at("items").items().map(entry => entry.at("id").int())
+}
+
+fn expect_moves(reply: Reply, moved: Int, runs: [Text]) {
+  expect reply.int_at("moved") == moved and runs_of(reply) == runs
+}
+
+fn discard_batch(supervisor: TestClient) {
+  expect discard(supervisor, supervisor.get("/draft").int_at("revision")).status() == 200
+}
+
+const first_runs: List<Text> = [
+  "00000-09999 - MANUAL",
+  "10000-14999 - B2",
+  "15000-79999 - MANUAL",
+  "80000-89999 - B9",
+  "90000-99999 - MANUAL",
+]
+
+fn approve_first_plan(sue: TestClient) {
+  expect sue.get("/draft/moves").body == `{"revision":0,"since":null,"moved":0,"items":[]}`
+  _ = apply(sue, [add("", "MANUAL"), add("100-149", "B2"), add("8000-8999", "B9")])
+  page = sue.get("/draft/moves")
+  expect page.int_at("revision") == 3
+  expect_moves(page, 100_000, first_runs)
+  expect approve(sue, 3).int_at("last_version") == 1
+}
+
+fn spot_wrong_chute_and_hidden_entries(sue: TestClient) {
+  seen = apply(sue, [add("104", "B2"), add("10", "C1"), add("1205", "b2")])
+  expect sue.get("/draft/moves").int_at("since") == 1
+  expect_moves(sue.get("/draft/moves"), 10, ["12050-12059 B2 b2"])
+  expect chutes_of(sue.get("/draft/chutes"))
+    == ["B2 4990 0 10", "B9 10000 0 0", "C1 0 0 0 new", "MANUAL 85000 0 0", "b2 10 10 0 new"]
+  expect idle_ids(sue.get("/draft/idle")) == [5, 6]
+  expect unconfirmed(approve(sue, seen, 0)) == 10
+  discard_batch(sue)
+}
+
+fn confirm_wide_range(sue: TestClient, ann: TestClient) {
+  _ = apply(sue, [put(3, "2042-8999", "B9")])
+  expect_moves(sue.get("/draft/moves"), 59_580, ["20420-79999 MANUAL B9"])
+  expect unconfirmed(approve(sue, 9)) == 59_580 and unconfirmed(approve(sue, 9, 59_579)) == 59_580
+  expect sue.get("/draft").body == `{"revision":9,"last_version":1,"batch_size":1}`
+  expect approve(sue, 8).text_at("code") == "batch_changed"
+  expect approve(ann, 9, 59_580).status() == 403
+  expect approve(sue, 9, 59_580).int_at("last_version") == 2
+}
+
+fn compare_versions(ann: TestClient) {
+  paths = [
+    "/versions/2/moves",
+    "/versions/1/moves?since=latest",
+    "/versions/2/moves?since=2",
+    "/versions/1/moves",
+    "/draft/moves?since=9",
+  ]
+
+  replies = paths.map(path => ann.get(path))
+  expect_moves(replies[0], 59_580, ["20420-79999 MANUAL B9"])
+  expect_moves(replies[1], 59_580, ["20420-79999 B9 MANUAL"])
+  expect replies[0].int_at("since") == 1 and replies[1].int_at("since") == 2
+  expect_moves(replies[2], 0, [])
+  expect_moves(replies[3], 100_000, first_runs)
+  expect replies[4].status() == 404
+  for path in paths { expect anonymous().get(path).status() == 401 }
+}
+
+fn page_and_filter(sue: TestClient) {
+  _ = apply(sue, [add("00-04", "A1"), add("05-09", "A1")])
+  expect_moves(sue.get("/draft/moves"), 10_000, ["00000-09999 MANUAL A1"])
+
+  seen = apply(sue, [add("15000", "B2")])
+  first = sue.get("/draft/moves?limit=1")
+  second = sue.get("/draft/moves?limit=1&after={first.text_at("next")}")
+  expect_moves(first, 10_001, ["00000-09999 MANUAL A1"])
+  expect_moves(second, 10_001, ["15000-15000 MANUAL B2"])
+  expect_moves(sue.get("/draft/moves?chute=B2"), 1, ["15000-15000 MANUAL B2"])
+  expect_moves(sue.get("/draft/moves?chute=B9"), 0, [])
+  expect unconfirmed(approve(sue, seen)) == 10_001
+  discard_batch(sue)
+}
+
+fn remove_default(sue: TestClient) {
+  seen = apply(sue, [remove(1)])
+  runs: List<Text> = ["00000-09999 MANUAL -", "15000-20419 MANUAL -", "90000-99999 MANUAL -"]
+  expect_moves(sue.get("/draft/moves"), 25_420, runs)
+  expect chutes_of(sue.get("/draft/chutes")).has("MANUAL 0 0 25420")
+  expect approve(sue, seen).text_at("code") == "no_default"
+  discard_batch(sue)
+}
+
+fn cover_default(sue: TestClient) {
+  _ = apply(sue, [add("0-9", "MANUAL"), add("", "MANUAL")])
+  expect_moves(sue.get("/draft/moves"), 0, [])
+  expect idle_ids(sue.get("/draft/idle")) == [18]
+}
+
+fn move_just_the_limit(sue: TestClient) {
+  seen = apply(sue, [add("00-09", "A1")])
+  expect sue.get("/draft/moves").int_at("moved") == 10_000
+  expect approve(sue, seen).int_at("last_version") == 3
+  expect idle_ids(sue.get("/versions/3/idle")) == [18]
+  runs: List<Text> = ["00000-09999 MANUAL A1", "20420-79999 MANUAL B9"]
+  expect_moves(sue.get("/draft/moves?since=1"), 69_580, runs)
+}
+
+test "a supervisor checks each batch, and then approves or discards it" {
+  with_server(() => {
+    (sue, ann) = sue_and_ann()
+    approve_first_plan(sue)
+    spot_wrong_chute_and_hidden_entries(sue)
+    confirm_wide_range(sue, ann)
+    compare_versions(ann)
+    page_and_filter(sue)
+    remove_default(sue)
+    cover_default(sue)
+    move_just_the_limit(sue)
+  })
+}
+
 // ## Access
 
 fn set_up_shift(name: Str) -> Customer {
@@ -1033,9 +1159,11 @@ fn set_up_shift(name: Str) -> Customer {
   _ = add_account(supervisor, "{name}-spare")
   _ = supervisor.delete("/accounts/{name}-spare/sessions")
 
-  _ = publish(supervisor, [add("", "MANUAL"), add("1", "B")])
+  seen = apply(supervisor, [add("", "MANUAL"), add("1", "B")])
+  _ = approve(supervisor, seen, supervisor.get("/draft/moves").int_at("moved"))
   added = apply(staff, [add("2", "C")])
-  _ = discard(supervisor, apply(staff, [put(added, "20", "C"), remove(added)]))
+  _ = apply(staff, [put(added, "20", "C")])
+  _ = discard(supervisor, apply(staff, [remove(added)]))
   _ = apply(staff, [add("3", "D")])
   for path in ["", "/edits", "/plan.csv", "/codes/10000"] { _ = staff.get("/versions/1{path}") }
   _ = staff.get("/draft/codes/10000")
@@ -1345,6 +1473,63 @@ fn ModelPlan.check_lookup(self, client: TestClient, path: Str, code: Str) {
   }
 }
 
+fn ModelPlan.check_moves(self, client: TestClient, path: Str, base: ModelPlan) {
+  var runs = List<Stretch>()
+  for next in @stretches(base).filter(it => it.from != it.to) {
+    if runs.last() is some(run)
+        and (run.end, run.from, run.to) == (next.first, next.from, next.to) {
+      runs[runs.size - 1].end = next.end
+    } else {
+      runs.push(next)
+    }
+  }
+
+  lines = runs.map(it => "{it.first.zero_pad(5)}-{(it.end - 1).zero_pad(5)} {it.from} {it.to}")
+  expect_moves(client.get(path), count_codes(runs, _ => true), lines)
+}
+
+fn ModelPlan.check_chutes(self, client: TestClient, path: Str, base: ModelPlan) {
+  stretches = @stretches(base)
+  var rows = List<Text>()
+  for chute in ["A", "B"] {
+    is_new = not base.entries.any(it => it.chute == chute)
+    if is_new and not @entries.any(it => it.chute == chute) { continue }
+    codes = count_codes(stretches, it => it.to == chute)
+    gained = count_codes(stretches, it => it.to == chute and it.from != chute)
+    lost = count_codes(stretches, it => it.from == chute and it.to != chute)
+    rows.push("{chute} {codes} {gained} {lost}{if is_new { " new" } else { "" }}")
+  }
+
+  expect chutes_of(client.get(path)) == rows
+}
+
+fn ModelPlan.check_idle(self, client: TestClient, path: Str) {
+  given = edges[..edges.size - 1].filter_map(code => @deciding(code.zero_pad(5))?.id)
+  oldest_default = @entries.first_where(it => it.prefix == "")?.id
+  expect idle_ids(client.get(path))
+    == @entries.map(it => it.id).filter(id => not given.has(id) and oldest_default != id)
+}
+
+// Checks one report of `plan`, which is at `path` and comes after version `previous`.
+fn Model.check_report(
+  self,
+  edit rng: random.Rng,
+  client: TestClient,
+  path: Str,
+  plan: ModelPlan,
+  previous: Int,
+) {
+  asks = not @versions.is_empty() and rng.below(2) == 0
+  since = if asks { 1 + rng.below(@versions.size) } else { previous }
+  query = if asks { "?since={since}" } else { "" }
+  base = if since == 0 { ModelPlan {} } else { @versions[since - 1] }
+  match rng.below(3) {
+    0 => plan.check_moves(client, "{path}/moves{query}", base)
+    1 => plan.check_chutes(client, "{path}/chutes{query}", base)
+    else => plan.check_idle(client, "{path}/idle")
+  }
+}
+
 // Reads the file as a sorter would, which takes the first row that matches a code.
 fn ModelPlan.check_file(self, file: Str) {
   rows = file.lines()[1..].map(line => line.split(',').list())
@@ -1377,6 +1562,7 @@ test "a long run through the routes agrees with the model" (seed: Int) {
       expect ann.get("/draft/entries?limit=1000").json_at("items")
         == "[{model.draft.entries.map(it => it.json()).join(",")}]"
       model.draft.check_log(ann, "/draft")
+      model.check_report(edit rng, ann, "/draft", model.draft, model.versions.size)
       model.draft.check_lookup(ann, "/draft", sample_codes[rng.below(sample_codes.size)])
     }
 
@@ -1386,6 +1572,7 @@ test "a long run through the routes agrees with the model" (seed: Int) {
       path = "/versions/{at + 1}"
       expect ann.get(path).int_at("entry_count") == version.entries.size
       version.check_log(ann, path)
+      model.check_report(edit rng, ann, path, version, at)
       version.check_lookup(ann, path, sample_codes[rng.below(sample_codes.size)])
       version.check_file(ann.get("{path}/plan.csv").body)
     }
