@@ -10,7 +10,9 @@ import subprocess
 import time
 import urllib.error
 import urllib.request
+from collections import Counter
 from concurrent.futures import ThreadPoolExecutor
+from itertools import groupby
 
 MAX_ENTRIES = 50_000
 MAX_EDITS = 1_000
@@ -59,6 +61,41 @@ def add(prefix, chute):
     return {"op": "add", "prefix": prefix, "chute": chute}
 
 
+def apply_all(edits):
+    for at in range(0, len(edits), MAX_EDITS):
+        applied = must(200, "/draft/edits", {"edits": edits[at : at + MAX_EDITS]})
+    return applied
+
+
+def report(path):
+    return timed(path, lambda: must(200, path))
+
+
+def chutes_by_code(chutes):
+    codes = [f"{n:05}" for n in range(100_000)]
+    return [next(chutes[code[:n]] for n in range(5, -1, -1) if code[:n] in chutes) for code in codes]
+
+
+def check_reports(path, before, after):
+    """Compares the first page of moves and of chutes with each code's chute in the two plans."""
+    runs = []
+    for (old, new), group in groupby(range(100_000), lambda code: (before[code], after[code])):
+        codes = list(group)
+        if old != new:
+            runs.append({"first": f"{codes[0]:05}", "last": f"{codes[-1]:05}", "from": old, "to": new})
+    moved = [(old, new) for old, new in zip(before, after) if old != new]
+    page = report(f"{path}/moves")
+    assert page["moved"] == len(moved) and page["items"] == runs[:1000]
+    assert ("next" in page) == (len(runs) > 1000)
+
+    counts = Counter(after), Counter(new for _, new in moved), Counter(old for old, _ in moved)
+    rows = report(f"{path}/chutes")["items"]
+    assert [row["chute"] for row in rows] == sorted({*before, *after} - {None})[:1000]
+    for row in rows:
+        assert [row["codes"], row["gained"], row["lost"]] == [count[row["chute"]] for count in counts]
+    return len(moved)
+
+
 def race(edits):
     def send(at):
         return call("/draft/edits", {"edits": [edits[at]]}, server=at % 2)
@@ -85,12 +122,7 @@ def check_largest_plan():
     chutes = {prefix: f"CHUTE-{rng.randrange(300):026}" for prefix in prefixes}
     edits = [add(prefix, chute) for prefix, chute in chutes.items()]
 
-    def load():
-        for at in range(0, len(edits), MAX_EDITS):
-            applied = must(200, "/draft/edits", {"edits": edits[at : at + MAX_EDITS]})
-        return applied
-
-    applied = timed("load", load)
+    applied = timed("load", lambda: apply_all(edits))
     assert must(409, "/draft/edits", {"edits": [add("1", "A")]})["code"] == "plan_full"
     timed("approve", lambda: must(201, "/draft/approve", {"revision": applied["revision"]}))
 
@@ -114,17 +146,33 @@ def check_largest_plan():
 
     timed("20 lookups", look_up)
 
+    first = chutes_by_code(chutes)
+    assert check_reports("/versions/1", [None] * 100_000, first) == 100_000
+    assert report("/versions/1/idle")["items"] == []
 
-settings = {**os.environ, "SUPERVISOR_NAME": "sue", "SUPERVISOR_PASSWORD": PASSWORD}
-servers = [subprocess.Popen([os.environ["PROGRAM"]], env={**settings, "PORT": str(port)}) for port in PORTS]
-try:
-    wait_until_up(0)
-    wait_until_up(1)
-    token = must(201, "/session", {"name": "sue", "password": PASSWORD})["token"]
-    headers["authorization"] = f"Bearer {token}"
-    timed("races", check_races)
-    check_largest_plan()
-finally:
-    for server in servers:
-        server.terminate()
-        server.wait()
+    default = must(200, "/draft/entries?limit=1")["items"][0]
+    revision = apply_all([{**default, "op": "replace", "chute": "OTHER"}])["revision"]
+    moved = check_reports("/draft", first, chutes_by_code({**chutes, "": "OTHER"}))
+    assert report("/draft/idle") == {"revision": revision, "items": []}
+    assert must(409, "/draft/approve", {"revision": revision})["moved"] == moved
+    timed("approve again", lambda: must(201, "/draft/approve", {"revision": revision, "moved": moved}))
+
+
+def run(*checks):
+    settings = {**os.environ, "SUPERVISOR_NAME": "sue", "SUPERVISOR_PASSWORD": PASSWORD}
+    servers = [subprocess.Popen([os.environ["PROGRAM"]], env={**settings, "PORT": str(port)}) for port in PORTS]
+    try:
+        wait_until_up(0)
+        wait_until_up(1)
+        token = must(201, "/session", {"name": "sue", "password": PASSWORD})["token"]
+        headers["authorization"] = f"Bearer {token}"
+        for check in checks:
+            timed(check.__name__, check)
+    finally:
+        for server in servers:
+            server.terminate()
+            server.wait()
+
+
+if __name__ == "__main__":
+    run(check_races, check_largest_plan)
