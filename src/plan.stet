@@ -124,6 +124,11 @@ pub fn deciding_id(plan: Plan, code: Code) -> Int? {
   best?.0
 }
 
+// The chute that a lookup gives.
+pub spec fn chute_of(plan: Plan, code: Code) -> Chute? {
+  plan.get(try deciding_id(plan, code))?.chute
+}
+
 pub fn has_default(plan: Plan) -> Bool { plan.any((_, entry) => entry.prefix.length == 0) }
 
 // ## Checking a whole plan
