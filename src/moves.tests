@@ -36,5 +36,7 @@ test "the runs list just the codes whose lookups differ, once each and in order"
   }
 
   expect listed == expected and count(runs) == expected.size
-  expect count(touching(runs, "A")) == expected.count(((_, from, to)) => from == "A" or to == "A")
+  expect between(base, plan, "A") == runs.filter(run => run.from == "A" or run.to == "A")
+  expect count(between(base, plan, "A"))
+    == expected.count(((_, from, to)) => from == "A" or to == "A")
 }

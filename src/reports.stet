@@ -82,8 +82,7 @@ fn moves_page(
   paging: Paging,
 ) -> MovesPage {
   (number, base) = subject.read_base(edit tx, since)
-  var runs = moves.between(base, subject.entries)
-  if filter.chute is some(chute) { runs = moves.touching(runs, chute) }
+  runs = moves.between(base, subject.entries, filter.chute)
 
   // The key is a run's last code, so a run that grows across the cursor isn't skipped.
   page = pages.of("moves", runs, paging.page(), run => Int(run.last), key => key.to_int())

@@ -11,16 +11,21 @@ fn outranks(a: Span, b: Span) -> Bool {
 }
 
 spec fn is_span_of(plan: Plan, span: Span) -> Bool {
-  plan.get(span.id) is some(entry)
-    and span.length == entry.prefix.length
-    and every code: Code { entry.prefix.matches(code) == (span.first <= code <= span.last) }
+  plan.get(span.id) is some(entry) and span.length == entry.prefix.length and every code: Code {
+    entry.prefix.matches(code) == (span.first <= code <= span.last)
+  }
 }
 
 // Returns the entries in the order of their first codes.
 fn spans_of(plan: Plan) -> List<Span> {
   claim every span in result { is_span_of(plan, span) }
-  claim every id, _ in plan { any span in result { span.id == id } }
-  claim every i, a in result { every j, b in result { i > j or a.first <= b.first } }
+  claim every id, _ in plan {
+    any span in result { span.id == id }
+  }
+
+  claim every i, a in result {
+    every j, b in result { i > j or a.first <= b.first }
+  }
 
   var spans = plan.map((id, entry) => {
     (first, last) = entry.prefix.codes()
@@ -43,7 +48,9 @@ pub fn deciding_ids(plan: Plan) -> List<Int?> {
     invariant every span in open.items() { is_span_of(plan, span) and span.first <= code }
     invariant every i in 0..started { spans[i].last < code or open.items().has(spans[i]) }
     invariant ids.size == code
-    invariant every done: Code { if done < code { ids[done] == deciding_id(plan, done) } }
+    invariant every done: Code {
+      if done < code { ids[done] == deciding_id(plan, done) }
+    }
 
     while started < spans.size and spans[started].first <= code {
       invariant 0 <= started <= spans.size and is_heap(open.items(), outranks)
@@ -63,8 +70,14 @@ pub fn deciding_ids(plan: Plan) -> List<Int?> {
       open.pop(outranks)
     }
 
-    prove every span in spans { if span.first <= code <= span.last { open.items().has(span) } }
-    prove if open.peek() is some(top) { every span in open.items() { not outranks(span, top) } }
+    prove every span in spans {
+      if span.first <= code <= span.last { open.items().has(span) }
+    }
+
+    prove if open.peek() is some(top) {
+      every span in open.items() { not outranks(span, top) }
+    }
+
     prove open.peek()?.id == deciding_id(plan, code)
     ids.push(open.peek()?.id)
   }
