@@ -1,6 +1,5 @@
 import random
 import ./plan { deciding_id, has_default }
-import ./postal { code_count }
 import ./samples { plan_of, random_plan }
 
 fn idle_ids(rows: [(Str, Str)]) -> List<Int> { entries(plan_of(rows)).map(row => row.id) }
