@@ -254,8 +254,26 @@ pub fn Draft.approve(edit self, seen: Int, base: Plan, expected: Int?) -> Approv
     and old @head.batch_size > 0
     and has_default(old @entries)
     and is_unambiguous(old @entries)
-  claim if succeeds { is_fit }
-  claim if is_fit { succeeds or fails :confirm_moves(_) }
+  spec really_moved = moves.moved(base, old @entries, none)
+  spec is_confirmed = if expected is some(count) {
+    count == really_moved
+  } else {
+    old @head.last_version == 0 or really_moved <= 10_000
+  }
+
+  claim succeeds == (is_fit and is_confirmed)
+
+  // The other refusals come first, and this one gives the true number.
+  claim if fails reason {
+    if reason is :confirm_moves(count) { is_fit and count == really_moved } else { not is_fit }
+  }
+
+  // Once the sorter has a plan, no large move reaches it unless the supervisor gave its exact size.
+  claim if succeeds and result.number > 1 {
+    moves.moved(base, result.entries, none) <= 10_000
+      or (expected is some(count) and count == moves.moved(base, result.entries, none))
+  }
+
   claim if fails { identical(self, old self) }
   claim identical(@entries, old @entries)
   claim if succeeds {

@@ -6,7 +6,7 @@ import server/http { SignedIn }
 import server/verbs { Verbs }
 import ./draft_routes
 import ./draft_store
-import ./plan { Chute, NumberedEntry, Plan, decides, deciding_id }
+import ./plan { Chute, NumberedEntry, Plan, chute_of, decides, deciding_id }
 import ./postal
 import ./versions
 
@@ -31,6 +31,15 @@ fn route(entries: Plan, typed: Str) -> Routing {
     decides(entries, result.entry, typed)
       and result.chute == result.entry.chute
       and result.postal_code == typed
+  }
+
+  // The reports' claims speak of `deciding_id` and `chute_of`, so this ties them to the reply.
+  claim if postal.parse_code(typed) is some(parsed) {
+    if succeeds {
+      deciding_id(entries, parsed) == result.entry.id and chute_of(entries, parsed) == result.chute
+    } else {
+      deciding_id(entries, parsed) is none and chute_of(entries, parsed) is none
+    }
   }
 
   code = postal.parse_code(typed)

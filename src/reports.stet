@@ -81,6 +81,12 @@ fn moves_page(
   filter: Filter,
   paging: Paging,
 ) -> MovesPage {
+  // Every page counts the codes of all the pages.
+  claim if succeeds {
+    last Subject.read_base returned compared
+      and result.moved == moves.moved(compared.1, subject.entries, filter.chute)
+  }
+
   (number, base) = subject.read_base(edit tx, since)
   runs = moves.between(base, subject.entries, filter.chute)
 

@@ -36,6 +36,15 @@ fn approve(supervisor: Supervisor, edit tx: Tx, seen: Approval) -> Created<Head>
   claim before Draft.approve(_, revision, _, _) { revision == seen.revision }
   claim if succeeds { versions.add returned _ }
 
+  // The number is the supervisor's own, and it's checked against the last version.
+  claim before Draft.approve(_, _, compared, expected) {
+    expected == seen.moved
+      and last draft_store.head returned head
+      and any versions.read_plan(_, number) returned stored {
+        number == head.last_version and identical(compared, stored)
+      }
+  }
+
   last_version = draft_store.head(edit tx).last_version
   base = versions.read_plan(edit tx, last_version)
   (approved, saved) = draft_store.update(edit tx, whole => {
