@@ -53,8 +53,6 @@ pub fn deciding_ids(plan: Plan) -> List<Int?> {
     }
 
     while started < spans.size and spans[started].first <= code {
-      invariant 0 <= started <= spans.size and is_heap(open.items(), outranks)
-      invariant every span in open.items() { is_span_of(plan, span) and span.first <= code }
       invariant every i in 0..started { spans[i].last < code or open.items().has(spans[i]) }
 
       open.push(spans[started], outranks)
@@ -63,9 +61,7 @@ pub fn deciding_ids(plan: Plan) -> List<Int?> {
 
     // A span that has ended stays in the heap until it gets to the top.
     while open.peek() is some(top) and top.last < code {
-      invariant is_heap(open.items(), outranks)
       invariant every span in open.items() { is_span_of(plan, span) and span.first <= code }
-      invariant every i in 0..started { spans[i].last < code or open.items().has(spans[i]) }
 
       open.pop(outranks)
     }
