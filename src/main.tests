@@ -11,6 +11,7 @@ import server/scenarios {
   Call, Reply, TestClient, anonymous, as_user, becomes_true, kill, start, wait,
 }
 import server/test_db
+import ./pages
 
 with scenarios
 
@@ -922,14 +923,19 @@ const report_names: List<Text> = ["moves", "chutes", "idle"]
 test "a report refuses a limit or a cursor just as the list of entries does" {
   with_server(() => {
     sue = sign_in("sue")
-    _ = apply(sue, [add("", "A"), add("1", "B")])
+    _ = apply(sue, [add("", "A"), add("1", "B"), add("1", "B"), add("1", "B")])
     foreign = sue.get("/draft/edits?limit=1").text_at("next")
     for list in report_names + ["entries"] {
       for query in ["limit=0", "limit=1001", "limit=x", "after=B", "after=1", "after={foreign}"] {
         expect sue.get("/draft/{list}?{query}").status() == 400
       }
 
-      expect sue.get("/draft/{list}?after={list}.").status() == 400
+      next = sue.get("/draft/{list}?limit=1").text_at("next")
+      expect sue.get("/draft/{list}?after={next}").status() == 200
+      for altered in ["{next}0", "1{next}", next[..next.size - 1]] {
+        expect sue.get("/draft/{list}?after={altered}").status() == 400
+      }
+
       expect sue.get("/draft/{list}?after=&limit=1000").body == sue.get("/draft/{list}").body
     }
   })
@@ -1169,7 +1175,7 @@ fn set_up_shift(name: Str) -> Customer {
   _ = staff.get("/draft/codes/10000")
   for report in report_names {
     for plan in ["/draft", "/versions/1"] {
-      _ = staff.get("{plan}/{report}?after={report}.0&since=1&chute=B")
+      _ = staff.get("{plan}/{report}?after={pages.cursor(report, "0")}&since=1&chute=B")
     }
   }
 
