@@ -39,6 +39,43 @@ With a supervisor named sue, whose password is "sorted by dawn":
     # 2,100,149,B2
     # 1,,,MANUAL
 
+### Checking a batch
+
+Someone means to send `8000-8999` to B9, but types `2042-8999`. They also type `b2` for `B2`, and add an entry that an older one hides. The reports show all three:
+
+    api $url/draft/edits --json '{"edits": [
+      {"op": "add", "prefix": "2042-8999", "chute": "B9"},
+      {"op": "add", "prefix": "1205", "chute": "b2"},
+      {"op": "add", "prefix": "104", "chute": "B2"}]}'
+    # {"revision":6,"entry_ids":[4,5,6]}
+
+    api $url/draft/moves
+    # {"revision":6,"since":1,"moved":69590,"items":[
+    #   {"first":"12050","last":"12059","from":"B2","to":"b2"},
+    #   {"first":"20420","last":"89999","from":"MANUAL","to":"B9"}]}
+
+    api $url/draft/chutes
+    # {"revision":6,"since":1,"items":[ …, {"chute":"b2","codes":10,"gained":10,"lost":0,"new":true}]}
+
+    api $url/draft/idle
+    # {"revision":6,"items":[{"id":6,"prefix":"104","chute":"B2"}]}
+
+    api $url/draft/approve --json '{"revision": 6}'
+    # {"error":"The batch moves 69,590 codes. …","code":"confirm_moves","moved":69590}
+
+Once they're mended, the supervisor looks again, and approves that revision with the number that they expect:
+
+    api $url/draft/edits --json '{"edits": [
+      {"op": "replace", "id": 4, "prefix": "8000-8999", "chute": "B9"},
+      {"op": "remove", "id": 5},
+      {"op": "remove", "id": 6}]}'
+
+    api $url/draft/moves
+    # {"revision":9,"since":1,"moved":10000,"items":[{"first":"80000","last":"89999","from":"MANUAL","to":"B9"}]}
+
+    api $url/draft/approve --json '{"revision": 9, "moved": 10000}'
+    # {"revision":10,"last_version":2,"batch_size":0}
+
 ## Routes
 
 All but `POST /session` and `GET /healthz` need a session's token. Those marked * are for supervisors.
@@ -54,14 +91,21 @@ All but `POST /session` and `GET /healthz` need a session's token. Those marked 
 | `GET /draft`, `GET /draft/entries` | Shows the draft's `revision`, `last_version` and `batch_size`, or its entries |
 | `POST /draft/edits` | Applies `edits` in order, all or none. An `op` of `add` takes a `prefix` and a `chute`, `replace` takes those and an `id`, and `remove` takes an `id` |
 | `GET /draft/edits` | Shows the batch, with who made each edit, and the `revision` to approve |
-| `POST /draft/approve`, `POST /draft/discard` * | Decides on the batch, if the draft is still at `revision` |
+| `POST /draft/approve`, `POST /draft/discard` * | Decides on the batch, if the draft is still at `revision`. An approval may also take `moved` |
+| `GET /draft/moves`, `GET /versions/:n/moves` | Lists the runs of codes that move, each with its `first` and `last` code and its chutes `from` and `to`, which are null for no chute. `moved` counts the codes of all the pages. `?chute=B7` keeps only the runs from or to that chute |
+| `GET /draft/chutes`, `GET /versions/:n/chutes` | Lists each chute that either plan names, with how many `codes` reach it, how many it has `gained` and `lost`, and whether it's `new`, which means that no entry of the base names it |
+| `GET /draft/idle`, `GET /versions/:n/idle` | Lists the entries that no lookup gives, apart from the oldest default |
 | `GET /draft/codes/:code`, `GET /versions/:n/codes/:code` | Shows a code's chute, and the entry that decides it |
 | `GET /versions`, `GET /versions/:n`, `GET /versions/:n/edits` | Shows the versions, who approved one, or its batch. `:n` may be `latest` in any route |
 | `GET /versions/:n/plan.csv` | Downloads the sorter's file. The first row that matches a code decides it |
 
 A list has `items`, and a `next` to pass as `?after=` if there are more. An edit, an approval or a discard that's sent again within a day, with the same `Idempotency-Key` header, is done once.
 
-A refused edit gets 409, with its `edit_index` (from 0) and a `code` of `ambiguous`, `no_such_entry` or `plan_full`. If it's ambiguous, `conflicts_with` is the other entry, and `postal_code` is a code that both match. A refused approval or discard gets 409, with `batch_changed`, `batch_empty` or `no_default`.
+Moves and chutes compare a plan with a *base*, and a code *moves* if its lookups in the two differ in chute. The base is the version before the plan, or the one that `?since=` names, which may be `latest`. The reply's `since` is its number, or null if there's no earlier version and the base is an empty plan. Each page of a report on the draft gives the `revision` that it's from.
+
+An approval's `moved` is how many codes the supervisor expects to move since the last version, from 0 to 100,000. It's required if more than 10,000 move, except for version 1, and has to be exact whenever it's given.
+
+A refused edit gets 409, with its `edit_index` (from 0) and a `code` of `ambiguous`, `no_such_entry` or `plan_full`. If it's ambiguous, `conflicts_with` is the other entry, and `postal_code` is a code that both match. A refused approval or discard gets 409, with `batch_changed`, `batch_empty` or `no_default`. Failing those, an approval whose `moved` is wrong, or required and missing, gets `confirm_moves` and the true `moved`.
 
 ## What's proved, and what's tested
 
@@ -78,9 +122,17 @@ These hold for every plan, postal code and request.
 - An accepted edit does what it says to one entry, and leaves the others alone. A new entry's id is above every earlier revision, so it takes no other entry's place, unless another program has stored one with that id.
 - A request does just what its edits would do one at a time, in order. It's refused only at the first edit that would be, with that edit's index and reason, and the draft is then exactly as it was.
 
+**Reports**
+
+These are about the whole list that's worked out from the plans. Picking those plans, and cutting the list into pages, is only tested.
+- The moves list a code just when its lookups in the two plans differ in chute, once, in order and with those chutes. Each run is as long as it can be. A filter keeps just the codes from or to its chute, and `moved` is the number of codes that are listed.
+- The chutes are just those that either plan names, once each and in ASCII order. Each one's counts agree with the lookups, and it's new just when the base doesn't name it.
+- The idle entries are just those that no lookup gives, apart from the oldest default, in order of id. Removing them all changes no lookup, keeps a default if there was one, and leaves none idle.
+
 **Batches and versions**
 - Any change that the server makes to the draft raises its revision, and a batch counts each of its edits. A new version has the last one's number plus one, and no edit comes in with its approval. These are proved where the draft is saved, so they cover any route that's added.
-- An approval succeeds just when the supervisor's revision is current, the batch has edits, and the plan has a default and is unambiguous. Every code then has a chute.
+- An approval succeeds just when the supervisor's revision is current, the batch has edits, the plan has a default and is unambiguous, and `moved` is right, or is neither given nor required. Every code then has a chute.
+- After version 1, no approval moves more than 10,000 codes from the plan that was read for the last version, unless the supervisor gave their exact number. `confirm_moves` has the true number, comes only if no other refusal applies, and leaves the draft as it was.
 - The entries that are sent to the database for a version are exactly those of a draft that was approved.
 - A discard succeeds just when the revision is current and the batch has edits. It puts back the plan that was read for the last version.
 
@@ -101,7 +153,8 @@ The database checks these for any program that writes to it. Each is tested with
 It doesn't check for ambiguity, and a role that may alter its tables can turn these checks off. Nor does it guard the draft's entries: if another program changes one, that isn't in the batch that the supervisor sees, but it's approved along with it.
 
 ### Only tested
-- The SQL that loads and saves plans, which version a route reads, the replies and the batch's log. Long random runs of edits, approvals, discards and restarts go through the routes, and are compared with a plain model.
+- The SQL that loads and saves plans, which version a route reads, the replies, their pages and the batch's log. Long random runs of edits, approvals, discards, reports and restarts go through the routes, and are compared with a plain model.
 - Sessions, their limits, and who has which role. That includes stopping a write that's under way when its session ends.
 - Edits and approvals that race, also across two real servers, requests that are sent twice, and an approval that meets a crash or a lost reply.
-- The largest plan, of 50,000 entries. At that size an edit takes under a second, an approval one or two, and a lookup under a tenth of one.
+- That a report's page is from one revision, and that an approval is compared with the version that's last, while others edit and approve.
+- The largest plan, of 50,000 entries. At that size an edit takes under a second, an approval one or two, a lookup under a tenth of one, and a report's page about a fifth, even if every code moves. slow/worst_plans.py times the plans that are hardest for the reports.
