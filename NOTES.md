@@ -1,7 +1,10 @@
 # Notes
 
 ## Open questions
-None.
+- Should a restore that moves more than 10,000 codes need their number? Its ticket asks only for
+  `revision`, but calls it approving a plan again, and doesn't lift rule 10. So for now it does: it
+  takes `moved` just as an approval does, and gets `confirm_moves` after its other refusals. That
+  adds a step to undoing a large mistake, but stops a mistyped version from making one.
 
 ## Rules that must always hold
 1. A code goes to the chute of the longest prefix that matches it.
@@ -9,7 +12,8 @@ None.
    would do that is refused, and names the entry that it conflicts with.
 3. A refused edit leaves the plan exactly as it was.
 4. An approved plan has a chute for every code.
-5. Only a supervisor approves a batch, and no edit gets into it after they've looked.
+5. Only a supervisor approves a batch or restores a version, and no edit gets into it after they've
+   looked.
 6. Versions are numbered 1, 2, 3 and so on, and a version never changes. Nor does its batch's log.
 7. Nobody sees or edits the plan unless they're signed in, and a session that has ended stays ended.
    Once it's ended, none of its requests changes the plan or an account, even one that's under way.
@@ -17,7 +21,10 @@ None.
    and with those chutes. Every count in a report agrees with the lookups.
 9. Removing all the idle entries at once moves no code, and leaves none idle.
 10. After version 1, no approval moves more than 10,000 codes unless the supervisor gave their exact
-    number.
+    number. That includes a restore, which approves an earlier plan again.
+11. A restored version has exactly the entries of the version that it restores, ids included.
+12. A restore never drops anyone's unapproved edit, or sends one to the sorter.
+13. A refused restore changes nothing.
 
 ## Other rules
 - A range means just what its prefixes would mean one by one.
@@ -29,7 +36,8 @@ None.
   new chute, remove one first.
 - If an edit conflicts with several entries, the refusal names one. An entry that the same request
   added is named without an id, and one that it replaced is shown as it would have become.
-- An entry keeps its id when it's replaced, and an id is never used twice, so ids have gaps.
+- An entry keeps its id when it's replaced, and an id is never given to another entry, so ids have
+  gaps. A removed entry that a restore brings back has its old id.
 - If two people replace the same entry, the later edit stands without a warning, and the batch shows
   both.
 - The draft starts empty, and may lack a default until it's approved. A code that nothing in it
@@ -39,15 +47,18 @@ None.
 - An approval's `moved` is checked for version 1 too, where it can only be 100,000. A null one gets
   400, and so does a discard that has one.
 - The limit of 10,000 is for each approval, so several small batches may move more between them.
+- A version that isn't the last can be restored even if it has the same entries as the last. That
+  still makes a new version.
+- `restored_from` is the version that was asked for, even if that one was itself restored.
 - An empty `?chute=` is malformed. A `?since=` that's empty, 0 or not a number names no version, and
   gets 404.
 - A report's `next` holds only a position, so `since` and `chute` are sent again with each page. If
   the draft changes between pages, the next page is from the new revision, and begins with the first
   run that ends after the last one shown.
 - Only this service writes the draft. If another program does leave it ambiguous, it can't be
-  approved, and edits get 500 until one mends it or the batch is discarded. Lookups and reports still
-  answer, by the oldest entry. A stored entry that can't be read gives 500 for all of those, and has
-  to be mended in the database.
+  approved, and edits get 500 until one mends it, the batch is discarded or a version is restored.
+  Lookups and reports still answer, by the oldest entry. A stored entry that can't be read gives 500
+  for all of those, and has to be mended in the database.
 - The sorter's file is CSV, and is written for programs. A spreadsheet may drop a prefix's leading
   zeros, and read a chute such as `-A1` as a formula.
 - The sorter uses a staff account. There's no role that can only read.
