@@ -12,7 +12,7 @@ import ./postal { Code }
 pub const max_entries = 50_000
 
 pub data Head is Json, Row {
-  revision: Size = 0,      // This rises with every edit, approval and discard.
+  revision: Size = 0,      // This rises with every edit, approval, discard and restore.
   last_version: Size = 0,  // This is 0 until the first approval.
   batch_size: Size = 0,
 }
@@ -232,7 +232,14 @@ pub fn Draft.apply_all(edit self, edits: [Edit]) -> List<Change> {
 // `seen` is the revision that the supervisor looked at.
 
 // `confirm_moves` holds the number of codes that really move.
-pub type Undecided = batch_changed | batch_empty | no_default | damaged | confirm_moves(Int)
+pub type Undecided =
+  | batch_changed
+  | batch_empty
+  | batch_open
+  | already_last
+  | no_default
+  | damaged
+  | confirm_moves(Int)
 
 pub const max_unconfirmed_moves = 10_000
 
@@ -241,10 +248,28 @@ fn Draft.check_batch(self, seen: Int) {
   if @head.batch_size == 0 { fail Undecided.batch_empty }
 }
 
-// A plan that's fit for the sorter. Only `approve` makes one, and nothing else is saved as a
-// version.
-pub type Approved { pub readonly number: Size, pub readonly entries: Plan }
+// A plan that's fit for the sorter. Only `approve` and `restore` make one, and nothing else is
+// saved as a version.
+pub type Approved {
+  pub readonly number: Size,
+  pub readonly entries: Plan,
+  pub readonly restored_from: Int? = none,
+}
   claim is_unambiguous(@entries) and has_default(@entries)
+
+// Fails unless `entries` may be the next version after `base`.
+fn Head.check_next_version(self, entries: Plan, base: Plan, expected: Int?) {
+  if not has_default(entries) { fail Undecided.no_default }
+
+  // No edit can cause this, but plans are read from a database that other programs can write.
+  if not check_unambiguous(entries) { fail Undecided.damaged }
+
+  moved = moves.count(moves.between(base, entries))
+  is_large = @last_version > 0 and moved > max_unconfirmed_moves
+  if (is_large or expected is not none) and expected != moved {
+    fail Undecided.confirm_moves(moved)
+  }
+}
 
 // Makes the draft's entries the next version, and begins a new batch. `base` is the last version's
 // plan, or an empty one if there's none yet, and `expected` is how many codes the supervisor says
@@ -296,17 +321,7 @@ pub fn Draft.approve(edit self, seen: Int, base: Plan, expected: Int?) -> Approv
   }
 
   @check_batch(seen)
-  if not has_default(@entries) { fail Undecided.no_default }
-
-  // No edit can cause this, but the draft is read from a database that other programs can write.
-  if not check_unambiguous(@entries) { fail Undecided.damaged }
-
-  moved = moves.count(moves.between(base, @entries))
-  is_large = @head.last_version > 0 and moved > max_unconfirmed_moves
-  if (is_large or expected is not none) and expected != moved {
-    fail Undecided.confirm_moves(moved)
-  }
-
+  @head.check_next_version(@entries, base, expected)
   @head = Head { revision: @head.revision + 1, last_version: @head.next_version() }
   Approved { number: @head.last_version, entries: @entries }
 }
@@ -324,4 +339,24 @@ pub fn Draft.discard(edit self, seen: Int, approved: Plan) {
   @check_batch(seen)
   @head = Head { revision: @head.revision + 1, last_version: @head.last_version }
   @entries = approved
+}
+
+// Makes `earlier`, which is version `number`'s plan, both the next version and the draft. The other
+// parameters are as for `approve`.
+pub fn Draft.restore(
+  edit self,
+  seen: Int,
+  number: Int,
+  earlier: Plan,
+  base: Plan,
+  expected: Int?,
+) -> Approved {
+  if seen != @head.revision { fail Undecided.batch_changed }
+  if @head.batch_size > 0 { fail Undecided.batch_open }
+  if number == @head.last_version { fail Undecided.already_last }
+  @head.check_next_version(earlier, base, expected)
+
+  @head = Head { revision: @head.revision + 1, last_version: @head.next_version() }
+  @entries = earlier
+  Approved { number: @head.last_version, entries: earlier, restored_from: number }
 }

@@ -67,9 +67,12 @@ pub fn of_decision(reason: Undecided) -> error.Error {
       code: "batch_changed",
     )
     :batch_empty => error.conflict("The batch has no edits.", code: "batch_empty")
+    :batch_open =>
+      error.conflict("The batch has edits. Approve or discard them first.", code: "batch_open")
+    :already_last => error.conflict("That's already the last version.", code: "already_last")
     :no_default =>
       error.conflict("The plan needs a default entry, whose prefix is empty.", code: "no_default")
-    :damaged => error.new(500, "the stored draft is ambiguous")
+    :damaged => error.new(500, "the stored plan is ambiguous")
     :confirm_moves(moved) => {
       body = MovesError {
         error: "The batch moves {moved.with_noun("code", "codes")}. Check its moves, and give that number as `moved`.",
