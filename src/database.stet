@@ -93,6 +93,12 @@ pub Migrations is db.Schema {
     count_new_entries.ignorable(),
     hold_batch_open.ignorable(),
     ignore_temp_tables.ignorable(),
+
+    // To an older build, a restored version is an ordinary one that has no edits.
+    db.step(
+      "add_restored_from",
+      "alter table version add column restored_from bigint references version",
+    ).ignorable(),
   ]
 }
 

@@ -1026,7 +1026,7 @@ test "an approval that waits behind another counts its moves from the version th
 // ## A supervisor checks each batch
 // These steps run in order, on one service.
 
-fn idle_ids(reply: Reply) -> List<Int> {
+fn ids_of(reply: Reply) -> List<Int> {
   page = json.parse(reply.body)
   page.at("items").items().map(entry => entry.at("id").int())
 }
@@ -1062,7 +1062,7 @@ fn spot_wrong_chute_and_hidden_entries(sue: TestClient) {
   expect_moves(sue.get("/draft/moves"), 10, ["12050-12059 B2 b2"])
   expect chutes_of(sue.get("/draft/chutes"))
     == ["B2 4990 0 10", "B9 10000 0 0", "C1 0 0 0 new", "MANUAL 85000 0 0", "b2 10 10 0 new"]
-  expect idle_ids(sue.get("/draft/idle")) == [5, 6]
+  expect ids_of(sue.get("/draft/idle")) == [5, 6]
   expect unconfirmed(approve(sue, seen, 0)) == 10
   discard_batch(sue)
 }
@@ -1123,14 +1123,14 @@ fn remove_default(sue: TestClient) {
 fn cover_default(sue: TestClient) {
   _ = apply(sue, [add("0-9", "MANUAL"), add("", "MANUAL")])
   expect_moves(sue.get("/draft/moves"), 0, [])
-  expect idle_ids(sue.get("/draft/idle")) == [18]
+  expect ids_of(sue.get("/draft/idle")) == [18]
 }
 
 fn move_just_the_limit(sue: TestClient) {
   seen = apply(sue, [add("00-09", "A1")])
   expect sue.get("/draft/moves").int_at("moved") == 10_000
   expect approve(sue, seen).int_at("last_version") == 3
-  expect idle_ids(sue.get("/versions/3/idle")) == [18]
+  expect ids_of(sue.get("/versions/3/idle")) == [18]
   runs: List<Text> = ["00000-09999 MANUAL A1", "20420-79999 MANUAL B9"]
   expect_moves(sue.get("/draft/moves?since=1"), 69_580, runs)
 }
@@ -1146,6 +1146,131 @@ test "a supervisor checks each batch, and then approves or discards it" {
     remove_default(sue)
     cover_default(sue)
     move_just_the_limit(sue)
+  })
+}
+
+// ## A supervisor goes back
+// These steps run in order, on one service.
+
+fn restore(client: TestClient, version: Str, revision: Int, moved: Int? = none) -> Reply {
+  var body = json.object().put("revision", revision)
+  if moved is some(count) { body = body.put("moved", count) }
+  client.post("/versions/{version}/restore", body.finish())
+}
+
+fn conflict_code(reply: Reply) -> Text {
+  expect reply.status() == 409
+  reply.text_at("code")
+}
+
+// Writes each version as its number, and then the one that it restores, if any.
+fn history(client: TestClient) -> List<Text> {
+  page = json.parse(client.get("/versions").body)
+  page.at("items").items().map(version => {
+    number = version.at("number").int()
+    if version.at("restored_from").opt_int() is some(n) { "{number} from {n}" } else { "{number}" }
+  })
+}
+
+fn draft_ids(client: TestClient) -> List<Int> { ids_of(client.get("/draft/entries")) }
+
+fn file_of(client: TestClient, version: Str) -> Text {
+  reply = client.get("/versions/{version}/plan.csv")
+  expect reply.status() == 200
+  reply.body
+}
+
+fn approve_good_and_bad_plans(sue: TestClient) {
+  expect publish(sue, [add("", "MANUAL"), add("100-149", "B2"), add("8000-8099", "B9")]) == 1
+  expect publish(sue, [put(2, "100-149", "C1"), remove(3), add("20435", "A1")]) == 2
+  expect sue.get("/draft").int_at("revision") == 8
+  for path in ["", "/1", "/2"] {
+    expect not sue.get("/versions{path}").contains("restored_from")
+  }
+}
+
+fn refuse_restores(sue: TestClient, ann: TestClient) {
+  before = draft_state(sue)
+  expect restore(anonymous(), "1", 8).status() == 401 and restore(ann, "1", 8).status() == 403
+  expect sue.post("/versions/1/restore", `{}`).status() == 400
+  expect conflict_code(restore(sue, "1", 7)) == "batch_changed"
+  expect restore(sue, "9", 8).status() == 404
+  for last in ["2", "latest"] {
+    expect conflict_code(restore(sue, last, 8)) == "already_last"
+  }
+
+  expect draft_state(sue) == before and history(sue) == ["2", "1"]
+}
+
+fn restore_good_plan(tom: TestClient) {
+  reply = restore(tom, "1", 8)
+  expect reply.status() == 201 and reply.body == `{"revision":9,"last_version":3,"batch_size":0}`
+
+  version = tom.get("/versions/3")
+  expect version.int_at("restored_from") == 1 and version.int_at("entry_count") == 3
+  expect version.text_at("approved_by") == "tom"
+    and tom.get("/versions/latest").body == version.body
+  expect tom.get("/versions/3/edits").int_at("items.size") == 0
+  expect file_of(tom, "3") == file_of(tom, "1") and draft_ids(tom) == [1, 2, 3]
+  for plan in ["/draft", "/versions/latest"] {
+    found = tom.get("{plan}/codes/80050")
+    expect found.text_at("chute") == "B9" and found.int_at("entry.id") == 3
+  }
+
+  expect tom.get("/versions/2/codes/80050").text_at("chute") == "MANUAL"
+}
+
+fn report_restored_moves(ann: TestClient) {
+  page = ann.get("/versions/3/moves")
+  runs: List<Text> = ["10000-14999 C1 B2", "20435-20435 A1 MANUAL", "80000-80999 MANUAL B9"]
+  expect page.int_at("since") == 2
+  expect_moves(page, 6_001, runs)
+  expect_moves(ann.get("/versions/3/moves?since=1"), 0, [])
+  expect_moves(ann.get("/draft/moves"), 0, [])
+}
+
+fn keep_open_batch(sue: TestClient, ann: TestClient) {
+  expect send(ann, [add("555", "D4")]).body == `{"revision":10,"entry_ids":[10]}`
+  before = draft_state(sue)
+  expect conflict_code(restore(sue, "2", 9)) == "batch_changed"
+  for version in ["2", "3"] {
+    expect conflict_code(restore(sue, version, 10)) == "batch_open"
+  }
+
+  expect draft_state(sue) == before and sue.get("/draft/edits").int_at("items.0.entry_id") == 10
+  expect discard(sue, 10).int_at("revision") == 11 and draft_ids(sue) == [1, 2, 3]
+}
+
+fn restore_twice_with_one_key(sue: TestClient) {
+  for _ in 0..2 {
+    reply = restore(sue.with_header("idempotency-key", "k"), "2", 11)
+    expect reply.status() == 201 and reply.body == `{"revision":12,"last_version":4,"batch_size":0}`
+  }
+
+  expect history(sue).size == 4 and draft_ids(sue) == [1, 2, 7]
+  expect conflict_code(send(sue, [remove(3)])) == "no_such_entry"
+}
+
+fn restore_restored_version(sue: TestClient) {
+  kill()
+  start([])
+  expect restore(sue, "3", 12).status() == 201
+  expect history(sue) == ["5 from 3", "4 from 2", "3 from 1", "2", "1"]
+  expect file_of(sue, "5") == file_of(sue, "1")
+  expect sue.get("/versions/2/edits").int_at("items.size") == 3
+}
+
+test "a supervisor goes back to an earlier version, and forth again" {
+  with_server(() => {
+    (sue, ann) = sue_and_ann()
+    expect add_account(sue, "tom", "supervisor").status() == 201
+    approve_good_and_bad_plans(sue)
+    refuse_restores(sue, ann)
+    restore_good_plan(sign_in("tom"))
+    report_restored_moves(ann)
+    keep_open_batch(sue, ann)
+    restore_twice_with_one_key(sue)
+    restore_restored_version(sue)
   })
 }
 
@@ -1167,6 +1292,9 @@ fn set_up_shift(name: Str) -> Customer {
 
   seen = apply(supervisor, [add("", "MANUAL"), add("1", "B")])
   _ = approve(supervisor, seen, supervisor.get("/draft/moves").int_at("moved"))
+  good = supervisor.get("/draft").int_at("last_version")
+  _ = publish(supervisor, [add("40", "E")])
+  _ = restore(supervisor, "{good}", supervisor.get("/draft").int_at("revision"))
   added = apply(staff, [add("2", "C")])
   _ = apply(staff, [put(added, "20", "C")])
   _ = discard(supervisor, apply(staff, [remove(added)]))
@@ -1191,6 +1319,7 @@ fn set_up_shift(name: Str) -> Customer {
       (staff, "/accounts/*"),
       (staff, "POST /draft/approve"),
       (staff, "POST /draft/discard"),
+      (staff, "POST /versions/:version/restore"),
       (gone, "/* except /session /healthz"),
     ],
   }
@@ -1512,7 +1641,7 @@ fn ModelPlan.check_chutes(self, client: TestClient, path: Str, base: ModelPlan) 
 fn ModelPlan.check_idle(self, client: TestClient, path: Str) {
   given = edges[..edges.size - 1].filter_map(code => @deciding(code.zero_pad(5))?.id)
   oldest_default = @entries.first_where(it => it.prefix == "")?.id
-  expect idle_ids(client.get(path))
+  expect ids_of(client.get(path))
     == @entries.map(it => it.id).filter(id => not given.has(id) and oldest_default != id)
 }
 

@@ -60,7 +60,8 @@ pub fn of_edit(refused: RefusedEdit, saved: Head) -> error.Error {
 
 data MovesError is Json { error: Text, code: Text, moved: Int }
 
-pub fn of_decision(reason: Undecided) -> error.Error {
+// `mover` names what would move the codes.
+pub fn of_decision(reason: Undecided, mover: Str = "The batch") -> error.Error {
   match reason {
     :batch_changed => error.conflict(
       "The draft isn't at that revision. Look at its edits again.",
@@ -75,7 +76,7 @@ pub fn of_decision(reason: Undecided) -> error.Error {
     :damaged => error.new(500, "the stored plan is ambiguous")
     :confirm_moves(moved) => {
       body = MovesError {
-        error: "The batch moves {moved.with_noun("code", "codes")}. Check its moves, and give that number as `moved`.",
+        error: "{mover} moves {moved.with_noun("code", "codes")}. Check its moves, and give that number as `moved`.",
         code: "confirm_moves",
         moved,
       }

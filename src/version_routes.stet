@@ -1,4 +1,5 @@
-// Supervisors decide on the open batch, and anyone who's signed in reads the versions.
+// Supervisors decide on the open batch or restore a version, and anyone who's signed in reads the
+// versions.
 import json { Json }
 import server/db { Page, Tx }
 import server/http { Created, SignedIn }
@@ -21,6 +22,7 @@ pub fn add_routes(edit router: http.Router<Text>) {
   router.with(draft_routes.whole_plan, group => {
     group.change("POST /draft/approve", approve)
     group.change("POST /draft/discard", discard)
+    group.change("POST /versions/:version/restore", restore)
     group.query("GET /versions/:version/plan.csv", download)
   })
 }
@@ -29,8 +31,8 @@ type CodeCount = Int where 0 <= it <= postal.code_count
 data Approval { revision: Int, moved: CodeCount? }
 Approval is Json { null_is_none = false }
 
-// Here and in `discard`, the transaction is serializable, so the version that's read before the
-// lock is still the last.
+// Here and in `discard` and `restore`, the transaction is serializable, so the version that's read
+// before the lock is still the last.
 fn approve(supervisor: Supervisor, edit tx: Tx, seen: Approval) -> Created<Head> {
   // The supervisor approves the revision that they looked at, and a success means that it's saved.
   claim before Draft.approve(_, revision, _, _) { revision == seen.revision }
@@ -76,6 +78,21 @@ fn discard(supervisor: Supervisor, edit tx: Tx, seen: Seen) -> Head {
 
   batches.delete_open(edit tx, supervisor, saved.head)
   saved.head
+}
+
+fn restore(supervisor: Supervisor, edit tx: Tx, version: Str, seen: Approval) -> Created<Head> {
+  number = versions.find(edit tx, version).number
+  earlier = versions.read_plan(edit tx, number)
+  last_version = draft_store.head(edit tx).last_version
+  base = versions.read_plan(edit tx, last_version)
+  (approved, saved) = draft_store.update(edit tx, whole => {
+    whole.restore(seen.revision, number, earlier, base, seen.moved) catch reason {
+      fail refusals.of_decision(reason, "Restoring version {number}")
+    }
+  })
+
+  versions.add(edit tx, supervisor, approved)
+  Created(saved.head)
 }
 
 fn list(_: SignedIn<Text>, paging: Paging) -> Page<Version> { versions.list(paging.page()) }

@@ -13,6 +13,7 @@ pub data Version is Json, Row {
   entry_count: Int,
   approved_by: Text,
   approved_at: Moment,
+  restored_from: Int?,
 }
 
 type Versions {}
@@ -43,6 +44,7 @@ pub fn add(edit tx: Tx, supervisor: Supervisor, approved: Approved) {
     entry_count: approved.entries.size,
     approved_by: supervisor.id,
     approved_at: Clock.now(),
+    restored_from: approved.restored_from,
   })
 
   rows =
