@@ -18,9 +18,10 @@ with scenarios
 // The test database accepts any client, so its password is empty.
 with Keys, KeyChecks = FakeKeys.with_keys([("DATABASE_URL", "".bytes)])
 
+const first_start: List<Str> = ["SUPERVISOR_NAME=sue", "SUPERVISOR_PASSWORD=password of sue"]
+
 fn with_server(scene: fn()) {
-  settings: [Str] = ["SUPERVISOR_NAME=sue", "SUPERVISOR_PASSWORD=password of sue"]
-  test_db.run(main, database.Migrations.steps, settings: settings, scene)
+  test_db.run(main, database.Migrations.steps, settings: first_start, scene)
 }
 
 fn try_password(name: Str, password: Str) -> Reply {
@@ -1271,6 +1272,155 @@ test "a supervisor goes back to an earlier version, and forth again" {
     keep_open_batch(sue, ann)
     restore_twice_with_one_key(sue)
     restore_restored_version(sue)
+  })
+}
+
+// ## Restoring, at its edges
+
+// Version 1 sends code 10000 to A, and version 2 to B. Returns the draft's revision.
+fn publish_two(supervisor: TestClient) -> Int {
+  _ = publish(supervisor, [add("", "A")])
+  _ = publish(supervisor, [add("10", "B")])
+  supervisor.get("/draft").int_at("revision")
+}
+
+test "a restore that moves more than 10,000 codes needs their exact number, as an approval does" {
+  with_server(() => {
+    sue = sign_in("sue")
+    _ = publish(sue, [add("", "A")])
+    _ = publish(sue, [add("99999", "B")])
+    _ = publish(sue, [add("1", "B")])
+    before = draft_state(sue)
+    expect restore(sue, "1", 6)
+      .text_at("error")
+      .starts_with("Restoring version 1 moves 10,001 codes.")
+    for wrong in [none, some(0), some(10_000), some(10_002)] {
+      expect unconfirmed(restore(sue, "1", 6, wrong)) == 10_001
+    }
+
+    expect unconfirmed(restore(sue, "2", 6, 10_001)) == 10_000
+    expect conflict_code(restore(sue, "3", 6, 7)) == "already_last"
+    expect draft_state(sue) == before and history(sue).size == 3
+
+    expect sue.get("/versions/1/moves?since=latest").int_at("moved") == 10_001
+    expect restore(sue, "1", 6, 10_001).int_at("last_version") == 4
+    expect restore(sue, "3", 7, 10_001).int_at("last_version") == 5
+    expect restore(sue, "2", 8).int_at("last_version") == 6
+  })
+}
+
+test "a restore needs a version that exists, whatever the draft's state, and a well-formed body" {
+  with_server(() => {
+    sue = sign_in("sue")
+    expect restore(sue, "latest", 0).status() == 404
+    seen = publish_two(sue)
+    for bad in [`{"revision":null}`, `{"revision":4,"moved":null}`, `{"revision":4,"moved":-1}`] {
+      expect sue.post("/versions/1/restore", bad).status() == 400
+    }
+
+    _ = apply(sue, [add("2", "C")])
+    for name in ["0", "3", "-1", "x", "99999999999999999999"] {
+      expect restore(sue, name, seen).status() == 404
+    }
+
+    expect history(sue) == ["2", "1"]
+  })
+}
+
+test "versions that were stored before there were restores can be restored" {
+  // Each block is one transaction, since a version is checked as it's committed.
+  stored: Sql = """
+    insert into account values ('old', 'supervisor', '', true);
+    do $$ begin
+      insert into draft_entry values (1, '', 'A'), (2, '010-019', 'B');
+      insert into version values (1, 2, 'old', now());
+      insert into version_entry select 1, * from draft_entry;
+      update draft set revision = 3, last_version = 1;
+    end $$;
+    do $$ begin
+      delete from draft_entry where id = 2;
+      insert into version values (2, 1, 'old', now());
+      insert into version_entry select 2, * from draft_entry;
+      update draft set revision = 5, last_version = 2;
+    end $$
+    """
+
+  earlier_steps = database.Migrations.steps[..23]  // The next one is `add_restored_from`.
+  test_db.run(main, earlier_steps, settings: first_start, inserts: [stored], () => {
+    sue = sign_in("sue")
+    expect restore(sue, "1", 5).status() == 201
+    expect history(sue) == ["3 from 1", "2", "1"] and file_of(sue, "3") == file_of(sue, "1")
+    expect sue.get("/draft/codes/01500").int_at("entry.id") == 2
+  })
+}
+
+test "restores that race an edit make one version at most, and the edit stays in the batch" {
+  with_server(() => {
+    (sue, ann) = sue_and_ann()
+    seen = publish_two(sue)
+    (edit_at, head_start) = (each(0..3), each(0ms, 10ms, 200ms))
+    statuses = tasks.map_index(3, i => {
+      if i != edit_at { return restore(sue, "1", seen).status() }
+      wait(head_start)
+      send(ann, [add("2", "UNSEEN")]).status()
+    })
+
+    restores = statuses.count(status => status == 201)
+    expect statuses[edit_at] == 200 and restores <= 1
+    expect statuses.count(status => status == 409) == 2 - restores
+    expect history(ann).size == 2 + restores
+    expect file_of(ann, "latest") == file_of(ann, if restores == 1 { "1" } else { "2" })
+    expect ann.get("/draft/codes/20000").text_at("chute") == "UNSEEN"
+    expect ann.get("/draft/edits").int_at("items.size") == 1
+  })
+}
+
+test "a restore that waits behind an approval counts its moves from the version that that made" {
+  with_server(() => {
+    sue = sign_in("sue")
+    _ = publish_two(sue)
+    seen = apply(sue, [put(1, "", "B")])
+
+    // Going back to version 1 moves 1,000 codes since version 2, but every code since version 3.
+    _ = tasks.map_index(3, i => {
+      if i == 0 { return approve(sue, seen, 99_000).int_at("revision") }
+      var reply = restore(sue, "1", seen + 1)
+      while conflict_code(reply) == "batch_changed" { reply = restore(sue, "1", seen + 1) }
+      expect unconfirmed(reply) == 100_000
+      0
+    })
+  })
+}
+
+test "a restore is saved whole and once, whatever fails" {
+  set_time_limit(5m)
+  with_server(() => {
+    sue = sign_in("sue")
+    (keyed, seen) = (sue.with_header("idempotency-key", "k"), publish_two(sue))
+    _ = simulate(() => restore(keyed, "1", seen))
+    expect becomes_true(5m, () => sue.get("/draft").end is :status(200))
+
+    expect restore(keyed, "1", seen).body == `{"revision":5,"last_version":3,"batch_size":0}`
+    expect history(sue) == ["3 from 1", "2", "1"]
+    expect draft_ids(sue) == [1] and file_of(sue, "3") == file_of(sue, "1")
+  })
+}
+
+test "a restore that's under way when its session ends changes nothing" {
+  with_server(() => {
+    sue = sign_in("sue")
+    expect add_account(sue, "tom", "supervisor").status() == 201
+    _ = publish_two(sue)
+    tom = sign_in("tom")
+
+    ending = each(Ending.all)
+    before = (draft_state(sue), history(sue))
+    write = tom.with_slow_body(1s).new_request("POST", "/versions/1/restore", `{"revision":4}`)
+    status = interrupted(write, () => ending.carry_out(tom, sue))
+
+    has_ended = ending != :none_at_all
+    expect status == if has_ended { 401 } else { 201 }
+    expect ((draft_state(sue), history(sue)) == before) == has_ended
   })
 }
 
