@@ -1,6 +1,6 @@
 #!/usr/bin/env python3
-"""Times the reports on the plans that are hardest for them. Loading those takes a few minutes, so
-the gate doesn't run this. After `stet build`:
+"""Times the reports and restores on the plans that are hardest for them. Loading those takes a few
+minutes, so the gate doesn't run this. After `stet build`:
 
     DATA=$(mktemp -d) PROGRAM=tmp/main PORT=8190 kit/bin/with-database slow/worst_plans.py
 """
@@ -51,4 +51,18 @@ def check_widest_entries():
     approve(revision)
 
 
-run(check_most_runs_and_chutes, check_widest_entries)
+def restore(version):
+    body = {"revision": must(200, "/draft")["revision"], "moved": 100_000}
+    timed(f"restore {version}", lambda: must(201, f"/versions/{version}/restore", body))
+    assert must(200, "/versions/latest/plan.csv") == must(200, f"/versions/{version}/plan.csv")
+
+
+def check_restores():
+    """Each restore rewrites every row of the draft: first in place, and then under other ids."""
+    restore(1)
+    apply_all([{"op": "remove", "id": at + 1} for at in range(MAX_ENTRIES)])
+    approve(apply_all([add(prefix, chute) for prefix, chute in own_chutes("D").items()])["revision"])
+    restore(2)
+
+
+run(check_most_runs_and_chutes, check_widest_entries, check_restores)

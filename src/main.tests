@@ -1551,9 +1551,9 @@ test "someone who isn't signed in can't read or edit the plan" {
 }
 
 // ## A model
-// Long runs of edits, approvals, discards and restarts go through the routes, and through a model
-// that follows the spec's words and uses none of the server's code. It lists each entry's prefixes
-// as text. With so few prefixes and chutes, entries often overlap.
+// Long runs of edits, approvals, discards, restores and restarts go through the routes, and through
+// a model that follows the spec's words and uses none of the server's code. It lists each entry's
+// prefixes as text. With so few prefixes and chutes, entries often overlap.
 
 // Each row has how it's written, and the prefixes that that means.
 const shapes: List<(Text, List<Text>)> = [
@@ -1591,7 +1591,7 @@ fn Listed.conflicts_with(self, other: Listed) -> Bool {
 
 // A plan's entries are in the order of their ids, and its log has a line for each edit of its
 // batch.
-data ModelPlan { entries: List<Listed> = [], log: List<Text> = [] }
+data ModelPlan { entries: List<Listed> = [], log: List<Text> = [], restored_from: Int? = none }
 
 fn ModelPlan.deciding(self, code: Str) -> Listed? {
   for length in reverse 0..6 {
@@ -1692,11 +1692,13 @@ fn Model.try_edits(edit self, edit rng: random.Rng, client: TestClient, editor: 
   })
 }
 
-// Approves or discards the batch, usually at the right revision. An approval may give the right
-// number of moves, a wrong one or none.
-fn Model.try_decision(edit self, edit rng: random.Rng, supervisor: TestClient, approves: Bool) {
+// What a supervisor sends to approve a plan, and how many codes it really moves.
+data Attempt { seen: Int, given: Int?, moved: Int, is_confirmed: Bool }
+
+// It's usually at the right revision, and may give the right number of moves, a wrong one or none.
+fn Model.attempt(self, edit rng: random.Rng, plan: ModelPlan) -> Attempt {
   seen = if rng.below(5) == 0 { rng.below(@revision + 2) } else { @revision }
-  stretches = @draft.stretches(@versions.last() else ModelPlan {})
+  stretches = plan.stretches(@versions.last() else ModelPlan {})
   moved = count_codes(stretches, it => it.from != it.to)
   given: Int? = match rng.below(6) {
     0 => rng.below(100_001)
@@ -1710,6 +1712,12 @@ fn Model.try_decision(edit self, edit rng: random.Rng, supervisor: TestClient, a
     @versions.is_empty() or moved <= 10_000
   }
 
+  Attempt { seen, given, moved, is_confirmed }
+}
+
+// Approves or discards the batch.
+fn Model.try_decision(edit self, edit rng: random.Rng, supervisor: TestClient, approves: Bool) {
+  Attempt { seen, given, moved, is_confirmed } = @attempt(edit rng, @draft)
   reply = if approves { approve(supervisor, seen, given) } else { discard(supervisor, seen) }
   if seen != @revision {
     expect reply.text_at("code") == "batch_changed"
@@ -1724,6 +1732,31 @@ fn Model.try_decision(edit self, edit rng: random.Rng, supervisor: TestClient, a
     @draft = ModelPlan { entries: copy @versions.last()?.entries else [] }
     @revision += 1
     expect reply.status() == (if approves { 201 } else { 200 }) and reply.body == @head()
+  }
+}
+
+// Restores any version, and usually one before the last. Some name a version that isn't there.
+fn Model.try_restore(edit self, edit rng: random.Rng, supervisor: TestClient) {
+  is_earlier = @versions.size > 1 and rng.below(4) > 0
+  number = 1 + rng.below(if is_earlier { @versions.size - 1 } else { @versions.size + 1 })
+  plan = ModelPlan { entries: copy @versions.get(number - 1)?.entries else [] }
+  Attempt { seen, given, moved, is_confirmed } = @attempt(edit rng, plan)
+  reply = restore(supervisor, "{number}", seen, given)
+  if number > @versions.size {
+    expect reply.status() == 404
+  } else if seen != @revision {
+    expect conflict_code(reply) == "batch_changed"
+  } else if not @draft.log.is_empty() {
+    expect conflict_code(reply) == "batch_open"
+  } else if number == @versions.size {
+    expect conflict_code(reply) == "already_last"
+  } else if not is_confirmed {
+    expect unconfirmed(reply) == moved
+  } else {
+    @versions.push(ModelPlan { ..plan, restored_from: number })
+    @draft = plan
+    @revision += 1
+    expect reply.status() == 201 and reply.body == @head()
   }
 }
 
@@ -1843,6 +1876,9 @@ test "a long run through the routes agrees with the model" (seed: Int) {
         }
       }
 
+      // The batch is seldom empty, and only then can a restore succeed.
+      if model.draft.log.is_empty() or rng.below(5) == 0 { model.try_restore(edit rng, sue) }
+
       expect ann.get("/draft").body == model.head()
       expect ann.get("/draft/entries?limit=1000").json_at("items")
         == "[{model.draft.entries.map(it => it.json()).join(",")}]"
@@ -1855,7 +1891,9 @@ test "a long run through the routes agrees with the model" (seed: Int) {
     expect ann.get("/versions").int_at("items.size") == model.versions.size
     for at, version in model.versions {
       path = "/versions/{at + 1}"
-      expect ann.get(path).int_at("entry_count") == version.entries.size
+      found = json.parse(ann.get(path).body)
+      expect found.at("entry_count").int() == version.entries.size
+      expect found.at("restored_from").opt_int() == version.restored_from
       version.check_log(ann, path)
       model.check_report(edit rng, ann, path, version, at)
       version.check_lookup(ann, path, sample_codes[rng.below(sample_codes.size)])

@@ -157,6 +157,11 @@ def check_largest_plan():
     assert must(409, "/draft/approve", {"revision": revision})["moved"] == moved
     timed("approve again", lambda: must(201, "/draft/approve", {"revision": revision, "moved": moved}))
 
+    assert must(409, "/versions/1/restore", {"revision": revision + 1})["moved"] == moved
+    timed("restore", lambda: must(201, "/versions/1/restore", {"revision": revision + 1, "moved": moved}))
+    assert must(200, "/versions/latest/plan.csv") == file
+    assert must(200, "/draft/entries?limit=1")["items"] == [default]
+
 
 def run(*checks):
     settings = {**os.environ, "SUPERVISOR_NAME": "sue", "SUPERVISOR_PASSWORD": PASSWORD}
