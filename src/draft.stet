@@ -305,6 +305,8 @@ pub fn Draft.approve(edit self, seen: Int, base: Plan, expected: Int?) -> Approv
     identical(result.entries, @entries) and result.number == @head.last_version
   }
 
+  claim if succeeds { result.restored_from is none }
+
   claim if succeeds {
     @head.revision == old @head.revision + 1
       and @head.last_version == old @head.last_version + 1
@@ -351,6 +353,57 @@ pub fn Draft.restore(
   base: Plan,
   expected: Int?,
 ) -> Approved {
+  spec was = old @head
+  spec is_allowed = seen == was.revision and was.batch_size == 0 and number != was.last_version
+  spec is_fit = has_default(earlier) and is_unambiguous(earlier)
+  spec really_moved = moves.moved(base, earlier, none)
+  spec is_confirmed = if expected is some(count) {
+    count == really_moved
+  } else {
+    was.last_version == 0 or really_moved <= 10_000
+  }
+
+  claim succeeds == (is_allowed and is_fit and is_confirmed)
+
+  // It gives the first refusal that applies.
+  claim if fails reason {
+    if seen != was.revision {
+      reason is :batch_changed
+    } else if was.batch_size > 0 {
+      reason is :batch_open
+    } else if number == was.last_version {
+      reason is :already_last
+    } else if is_fit {
+      reason is :confirm_moves(count) and count == really_moved
+    } else {
+      reason is :no_default | :damaged
+    }
+  }
+
+  claim if fails { identical(self, old self) }
+  claim if succeeds {
+    identical(result.entries, earlier) and identical(@entries, earlier)
+  }
+
+  claim if succeeds {
+    result.number == @head.last_version and result.restored_from == number
+  }
+
+  claim if succeeds {
+    @head.revision == was.revision + 1
+      and @head.last_version == was.last_version + 1
+      and @head.batch_size == 0
+  }
+
+  // Nobody's unapproved edit is dropped, or becomes part of a version.
+  claim if was.batch_size > 0 { fails and identical(self, old self) }
+
+  // Going back is no way around the confirmation of a large move.
+  claim if succeeds and result.number > 1 {
+    moves.moved(base, result.entries, none) <= 10_000
+      or (expected is some(count) and count == moves.moved(base, result.entries, none))
+  }
+
   if seen != @head.revision { fail Undecided.batch_changed }
   if @head.batch_size > 0 { fail Undecided.batch_open }
   if number == @head.last_version { fail Undecided.already_last }

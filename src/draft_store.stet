@@ -31,21 +31,24 @@ fn keep_rules<T: Owned>(
     whole.head.revision > was.head.revision or identical(whole, was)
   }
 
-  // A change adds edits to the batch, and counts each of them, or else it ends the batch.
+  // A change adds edits to the batch, and counts each of them, or else it ends the batch or is a
+  // restore.
   claim if succeeds {
     whole.head.batch_size - was.head.batch_size == whole.head.revision - was.head.revision
       or (whole.head.batch_size == 0 and was.head.batch_size > 0)
+      or (whole.head.batch_size == 0 and whole.head.last_version != was.head.last_version)
   }
 
-  // A version has the next number, and no edit comes in with its approval.
+  // A version has the next number. If the batch has edits, the version is just the draft as it was,
+  // so no edit comes in with it and none is dropped.
   claim if succeeds and whole.head.last_version != was.head.last_version {
     whole.head.last_version == was.head.last_version + 1
       and whole.head.batch_size == 0
-      and identical(whole.entries, was.entries)
+      and (was.head.batch_size == 0 or identical(whole.entries, was.entries))
       and has_default(whole.entries)
   }
 
-  // Only a discard may bring an old id back, along with the rest of the last version.
+  // Only a discard or a restore may bring an old id back, along with the rest of a version.
   claim if succeeds and whole.head.batch_size > 0 {
     every id, _ in whole.entries {
       was.entries.has(id) or was.head.revision < id <= whole.head.revision

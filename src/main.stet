@@ -34,9 +34,10 @@ claim never uses Db.write except [
   FirstSupervisor.add_if_new,
 ]
 
-// The batch is only decided in the handlers that take a supervisor.
+// The batch is only decided, and a version restored, in the handlers that take a supervisor.
 claim never uses draft.Draft.approve except [version_routes.approve]
 claim never uses draft.Draft.discard except [version_routes.discard]
+claim never uses draft.Draft.restore except [version_routes.restore]
 
 fn add_routes(edit router: http.Router<Text>) {
   // Every other route needs a session, including any that's added later.
@@ -47,7 +48,9 @@ fn add_routes(edit router: http.Router<Text>) {
   }
 
   claim before http.Router.adds(_, route, _) {
-    if route.text == "POST /draft/approve" or route.text == "POST /draft/discard" {
+    if route.text == "POST /draft/approve"
+        or route.text == "POST /draft/discard"
+        or route.text == "POST /versions/:version/restore" {
       route.entry is :staff
     }
   }

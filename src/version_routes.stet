@@ -81,6 +81,30 @@ fn discard(supervisor: Supervisor, edit tx: Tx, seen: Seen) -> Head {
 }
 
 fn restore(supervisor: Supervisor, edit tx: Tx, version: Str, seen: Approval) -> Created<Head> {
+  // The revision and the number of moves are the supervisor's own, and the moves are counted from
+  // the last version.
+  claim before Draft.restore(_, revision, _, _, compared, expected) {
+    revision == seen.revision
+      and expected == seen.moved
+      and last draft_store.head returned head
+      and any versions.read_plan(_, read) returned stored {
+        read == head.last_version and identical(compared, stored)
+      }
+  }
+
+  // The plan is that of the version that was asked for, and a success means that it's saved.
+  claim before Draft.restore(_, _, source, entries, _, _) {
+    any versions.find(_, name) returned found {
+      name == version
+        and source == found.number
+        and any versions.read_plan(_, read) returned stored {
+          read == source and identical(entries, stored)
+        }
+    }
+  }
+
+  claim if succeeds { versions.add returned _ }
+
   number = versions.find(edit tx, version).number
   earlier = versions.read_plan(edit tx, number)
   last_version = draft_store.head(edit tx).last_version
