@@ -2,7 +2,7 @@
 
 An HTTP service, on Postgres, in which a sorting centre's staff maintain the plan that maps postal codes to chutes.
 
-Each entry of the plan has a chute and a prefix of a five-digit code, such as `104`, or a range of prefixes of one length, such as `100-149`. The empty prefix is the default. A code goes to the chute of the longest prefix that matches it. Staff edit one shared *draft*, and their edits collect in a *batch*. A supervisor discards the batch, or approves it, which makes the draft the next numbered *version* for the sorter.
+Each entry of the plan has a chute and a prefix of a five-digit code, such as `104`, or a range of prefixes of one length, such as `100-149`. The empty prefix is the default. A code goes to the chute of the longest prefix that matches it. Staff edit one shared *draft*, and their edits collect in a *batch*. A supervisor discards the batch, or approves it, which makes the draft the next numbered *version* for the sorter. A supervisor can also *restore* an earlier version, which approves its plan again as the next one.
 
 ## Running it
 
@@ -76,6 +76,24 @@ Once they're mended, the supervisor looks again, and approves that revision with
     api $url/draft/approve --json '{"revision": 9, "moved": 10000}'
     # {"revision":10,"last_version":2,"batch_size":0}
 
+### Going back
+
+Version 2 turns out to be wrong. The supervisor sees what going back to version 1 would move, and restores it at the draft's revision:
+
+    api "$url/versions/1/moves?since=latest"
+    # {"since":2,"moved":10000,"items":[{"first":"80000","last":"89999","from":"B9","to":"MANUAL"}]}
+
+    api $url/draft
+    # {"revision":10,"last_version":2,"batch_size":0}
+
+    api $url/versions/1/restore --json '{"revision": 10}'
+    # {"revision":11,"last_version":3,"batch_size":0}
+
+    api $url/versions/latest
+    # {"number":3,"entry_count":2,"approved_by":"sue","approved_at":"…","restored_from":1}
+
+The sorter now gets version 1's plan from `latest`, and the draft has it too. Had more than 10,000 codes moved, the restore would have needed their number as `moved`, as an approval does.
+
 ## Routes
 
 All but `POST /session` and `GET /healthz` need a session's token. Those marked * are for supervisors.
@@ -92,6 +110,7 @@ All but `POST /session` and `GET /healthz` need a session's token. Those marked 
 | `POST /draft/edits` | Applies `edits` in order, all or none. An `op` of `add` takes a `prefix` and a `chute`, `replace` takes those and an `id`, and `remove` takes an `id` |
 | `GET /draft/edits` | Shows the batch, with who made each edit, and the `revision` to approve |
 | `POST /draft/approve`, `POST /draft/discard` * | Decides on the batch, if the draft is still at `revision`. An approval may also take `moved` |
+| `POST /versions/:n/restore` * | Makes version `n`'s entries, with their ids, the next version and the draft, if the draft is still at `revision` and its batch is empty. It may also take `moved`. The new version has `restored_from`, and no edits |
 | `GET /draft/moves`, `GET /versions/:n/moves` | Lists the runs of codes that move, each with its `first` and `last` code and its chutes `from` and `to`, which are null for no chute. `moved` counts the codes of all the pages. `?chute=B7` keeps only the runs from or to that chute |
 | `GET /draft/chutes`, `GET /versions/:n/chutes` | Lists each chute that either plan names, with how many `codes` reach it, how many it has `gained` and `lost`, and whether it's `new`, which means that no entry of the base names it |
 | `GET /draft/idle`, `GET /versions/:n/idle` | Lists the entries that no lookup gives, apart from the oldest default |
@@ -99,13 +118,15 @@ All but `POST /session` and `GET /healthz` need a session's token. Those marked 
 | `GET /versions`, `GET /versions/:n`, `GET /versions/:n/edits` | Shows the versions, who approved one, or its batch. `:n` may be `latest` in any route |
 | `GET /versions/:n/plan.csv` | Downloads the sorter's file. The first row that matches a code decides it |
 
-A list has `items`, and a `next` to pass as `?after=` if there are more. An edit, an approval or a discard that's sent again within a day, with the same `Idempotency-Key` header, is done once.
+A list has `items`, and a `next` to pass as `?after=` if there are more. An edit, an approval, a discard or a restore that's sent again within a day, with the same `Idempotency-Key` header, is done once.
 
 Moves and chutes compare a plan with a *base*, and a code *moves* if its lookups in the two differ in chute. The base is the version before the plan, or the one that `?since=` names, which may be `latest`. The reply's `since` is its number, or null if there's no earlier version and the base is an empty plan. Each page of a report on the draft gives the `revision` that it's from.
 
-An approval's `moved` is how many codes the supervisor expects to move since the last version, from 0 to 100,000. It's required if more than 10,000 move, except for version 1, and has to be exact whenever it's given.
+An approval's or a restore's `moved` is how many codes the supervisor expects to move since the last version, from 0 to 100,000. It's required if more than 10,000 move, except for version 1, and has to be exact whenever it's given.
 
 A refused edit gets 409, with its `edit_index` (from 0) and a `code` of `ambiguous`, `no_such_entry` or `plan_full`. If it's ambiguous, `conflicts_with` is the other entry, and `postal_code` is a code that both match. A refused approval or discard gets 409, with `batch_changed`, `batch_empty` or `no_default`. Failing those, an approval whose `moved` is wrong, or required and missing, gets `confirm_moves` and the true `moved`.
+
+Restoring a version that doesn't exist gets 404. After that, a refused restore gets 409, with the first that applies of `batch_changed`, `batch_open` (the batch has edits), `already_last` and `confirm_moves`.
 
 ## What's proved, and what's tested
 
@@ -130,31 +151,34 @@ These are about the whole list that's worked out from the plans. Picking those p
 - The idle entries are just those that no lookup gives, apart from the oldest default, in order of id. Removing them all changes no lookup, keeps a default if there was one, and leaves none idle.
 
 **Batches and versions**
-- Any change that the server makes to the draft raises its revision, and a batch counts each of its edits. A new version has the last one's number plus one, and no edit comes in with its approval. These are proved where the draft is saved, so they cover any route that's added.
+- Any change that the server makes to the draft raises its revision, and a batch counts each of its edits. A new version has the last one's number plus one, and if the batch has edits, the draft's entries stay just as they were when it's made. These are proved where the draft is saved, so they cover any route that's added.
 - An approval succeeds just when the supervisor's revision is current, the batch has edits, the plan has a default and is unambiguous, and `moved` is right, or is neither given nor required. Every code then has a chute.
 - After version 1, no approval moves more than 10,000 codes from the plan that was read for the last version, unless the supervisor gave their exact number. `confirm_moves` has the true number, comes only if no other refusal applies, and leaves the draft as it was.
-- The entries that are sent to the database for a version are exactly those of a draft that was approved.
+- The entries that are sent to the database for a version are exactly those of a draft that was approved, or of a plan that was restored.
 - A discard succeeds just when the revision is current and the batch has edits. It puts back the plan that was read for the last version.
+- A restore gives the new version and the draft exactly the entries that were read for the version that was asked for, ids included. Reading those, and storing and showing `restored_from`, are only tested.
+- A restore succeeds just when the revision is current, the batch is empty, the version isn't the last, its plan has a default and is unambiguous, and `moved` is right, or is neither given nor required. So it never drops an edit of the batch or approves one, and never moves more than 10,000 codes without their exact number. Its 409s come in the order above, and leave the draft as it was.
 
 **Access**
-- Every route but signing in and the health check is declared to need a session, and approving and discarding to need a supervisor's.
+- Every route but signing in and the health check is declared to need a session, and approving, discarding and restoring to need a supervisor's.
 - Changing a password or closing an account succeeds only once the server library has ended all of that account's sessions.
 
 The proofs stop at the database and at the server library. They don't cover what a statement stores or returns, locking, how a reply or a refusal becomes JSON, or whose a session is. They say nothing about a request that panics or runs out of memory.
 
 ### Checked at run time
-The server checks the whole draft for ambiguity before every save, and again as it's approved, by a check that's proved to be exact. So it approves no ambiguous version, even if another program has damaged the draft.
+The server checks the whole draft for ambiguity before every save, and a plan again as it's approved or restored, by a check that's proved to be exact. So it approves no ambiguous version, even if another program has damaged the draft.
 
 The database checks these for any program that writes to it. Each is tested with a write that breaks it.
 - A new version has the next number, exactly the draft's entries, and a default.
 - A version, its entries and its batch's log can't be changed, deleted or added to.
 - The draft's counters can't be deleted, and each update of them raises its revision.
 
-It doesn't check for ambiguity, and a role that may alter its tables can turn these checks off. Nor does it guard the draft's entries: if another program changes one, that isn't in the batch that the supervisor sees, but it's approved along with it.
+It doesn't check for ambiguity, and a role that may alter its tables can turn these checks off. Nor does it guard the draft's entries: if another program changes one, that isn't in the batch that the supervisor sees, but it's approved along with it, or dropped by a discard or a restore.
 
 ### Only tested
-- The SQL that loads and saves plans, which version a route reads, the replies, their pages and the batch's log. Long random runs of edits, approvals, discards, reports and restarts go through the routes, and are compared with a plain model.
+- The SQL that loads and saves plans, which version a route reads, the replies, their pages and the batch's log. Long random runs of edits, approvals, discards, restores, reports and restarts go through the routes, and are compared with a plain model.
 - Sessions, their limits, and who has which role. That includes stopping a write that's under way when its session ends.
 - Edits and approvals that race, also across two real servers, requests that are sent twice, and an approval that meets a crash or a lost reply.
-- That a report's page is from one revision, and that an approval is compared with the version that's last, while others edit and approve.
-- The largest plan, of 50,000 entries. At that size an edit takes under a second, an approval one or two, a lookup under a tenth of one, and a report's page about a fifth, even if every code moves. slow/worst_plans.py times the plans that are hardest for the reports.
+- Restores that race each other and an edit, meet a crash or a lost reply, or are of versions that an older build stored. That a refused one stores nothing is tested too.
+- That a report's page is from one revision, and that an approval or a restore is compared with the version that's last, while others edit and approve.
+- The largest plan, of 50,000 entries. At that size an edit takes under a second, an approval one or two, a restore up to about three, a lookup under a tenth of one, and a report's page about a fifth, even if every code moves. slow/worst_plans.py times the plans that are hardest for the reports and for a restore.
