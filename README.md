@@ -131,7 +131,10 @@ Restoring a version that doesn't exist gets 404. After that, a refused restore g
 ## What's proved, and what's tested
 
 ### Proved
-These hold for every plan, postal code and request.
+The code that makes each decision is proved to keep these rules, for every plan and postal code. A plan is *ambiguous* if two entries of one length send a code to different chutes. All the rules share these gaps:
+- The proofs take a plan as it was read from the database. What's stored and read back, and locking, are only tested.
+- The routes are proved only in part. They pass a request to that code, and save and send back its answer. The rest of that is tested, including each reply's JSON and each 409's `code`.
+- A request that the rules allow can still fail, as when it runs out of time or memory, or panics.
 
 **Routing**
 - A code is accepted just when it's five digits, and a prefix matches just the codes that begin with it. A range is read as it's written, and reads back the same from the text that's stored.
@@ -140,8 +143,8 @@ These hold for every plan, postal code and request.
 
 **Editing**
 - Edits never make an unambiguous plan ambiguous, or take it past its limit of entries. An edit is refused only if it's ambiguous, its entry is missing or the plan is full. The conflict that's found is a real one.
-- An accepted edit does what it says to one entry, and leaves the others alone. A new entry's id is above every earlier revision, so it takes no other entry's place, unless another program has stored one with that id.
-- A request does just what its edits would do one at a time, in order. It's refused only at the first edit that would be, with that edit's index and reason, and the draft is then exactly as it was.
+- An accepted edit does what it says to one entry, and leaves the others alone. A new entry gets an id that the server has never given before.
+- A list of edits does just what they would do one at a time, in order. It's refused only at the first edit that would be, with that edit's index and reason, and the draft is then exactly as it was.
 
 **Reports**
 
@@ -151,19 +154,20 @@ These are about the whole list that's worked out from the plans. Picking those p
 - The idle entries are just those that no lookup gives, apart from the oldest default, in order of id. Removing them all changes no lookup, keeps a default if there was one, and leaves none idle.
 
 **Batches and versions**
-- Any change that the server makes to the draft raises its revision, and a batch counts each of its edits. A new version has the last one's number plus one, and if the batch has edits, the draft's entries stay just as they were when it's made. These are proved where the draft is saved, so they cover any route that's added.
+- Any change that the server makes to the draft raises its revision, and each edit adds one to `batch_size`. The list of edits that a supervisor sees is only tested.
+- A new version has the last one's number plus one. Approving it leaves the draft's entries as they were.
 - An approval succeeds just when the supervisor's revision is current, the batch has edits, the plan has a default and is unambiguous, and `moved` is right, or is neither given nor required. Every code then has a chute.
-- After version 1, no approval moves more than 10,000 codes from the plan that was read for the last version, unless the supervisor gave their exact number. `confirm_moves` has the true number, comes only if no other refusal applies, and leaves the draft as it was.
+- After version 1, no approval moves more than 10,000 codes since the last version, unless the supervisor gave their exact number. `confirm_moves` has the true number, comes only if no other refusal applies, and leaves the draft as it was.
 - The entries that are sent to the database for a version are exactly those of a draft that was approved, or of a plan that was restored.
-- A discard succeeds just when the revision is current and the batch has edits. It puts back the plan that was read for the last version.
-- A restore gives the new version and the draft exactly the entries that were read for the version that was asked for, ids included. Reading those, and storing and showing `restored_from`, are only tested.
-- A restore succeeds just when the revision is current, the batch is empty, the version isn't the last, its plan has a default and is unambiguous, and `moved` is right, or is neither given nor required. So it never drops an edit of the batch or approves one, and never moves more than 10,000 codes without their exact number. Its 409s come in the order above, and leave the draft as it was.
+- A discard succeeds just when the revision is current and the batch has edits. It puts back the last version's plan.
+- A restore gives the new version and the draft exactly the entries of the version that was asked for, ids included. Storing and showing `restored_from` is only tested.
+- A restore succeeds just when the revision is current, the batch is empty, the version isn't the last, its plan has a default and is unambiguous, and `moved` is right, or is neither given nor required.
+- A restore never drops or approves an edit of the batch, and never moves more than 10,000 codes without their exact number.
+- A refused restore leaves the draft as it was, and its reason is the first that applies, in the order under Routes.
 
 **Access**
-- Every route but signing in and the health check is declared to need a session, and approving, discarding and restoring to need a supervisor's.
+- Every route but signing in and the health check is declared to need a session, and approving, discarding and restoring to need a supervisor's. Whose a session is, and that only supervisors manage accounts, are only tested.
 - Changing a password or closing an account succeeds only once the server library has ended all of that account's sessions.
-
-The proofs stop at the database and at the server library. They don't cover what a statement stores or returns, locking, how a reply or a refusal becomes JSON, or whose a session is. They say nothing about a request that panics or runs out of memory.
 
 ### Checked at run time
 The server checks the whole draft for ambiguity before every save, and a plan again as it's approved or restored, by a check that's proved to be exact. So it approves no ambiguous version, even if another program has damaged the draft.
