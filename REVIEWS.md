@@ -56,3 +56,68 @@ All of it was against the built program.
   restart with the first supervisor closed, and cut database connections.
 - Plans of 50,000 entries: restores beside 30 readers, eight with one key, one that was killed
   partway, and 40 edits at once, the last of which took 10 s.
+
+## 2027-01-07, at 68f759b (a second look)
+
+The code is as it was for the review above, so that bug and those questions are still open. One more
+bug, which is much like it, and loses no data. No wrong chute, lost edit, panic or way past a role was
+seen.
+
+### Bug: a discard of a large batch can run for 30 seconds and fail with 503
+It needs no restore, and just one version. So check a cure for the bug above against this too.
+
+**Input.** On a new service, with Postgres 15 and its autovacuum on, as a supervisor. Send edits 1,000
+to a request, and give each approval and discard the current `revision`.
+1. Add `00000` to `49998`, one entry each, to A (ids 1 to 49,999). Add the default last, to A. Approve
+   version 1.
+2. Remove all but the default.
+3. Leave it for about a minute, until
+   `select reltuples, relpages from pg_class where relname = 'draft_entry'` gives 1 and 271. Nothing
+   is done to the database by hand.
+4. Discard the batch, which gets 200 in about a second.
+5. At once, replace the chutes of entries 1 to 20,000 with B, which takes 10 s. Then discard that batch.
+
+**Right answer.** 200, with version 1's entries in the draft, in a second or two. README.md says that
+a discard succeeds when the revision is current and the batch has edits, and NOTES.md that a batch may
+have any number of edits. Without steps 2 to 4, discarding 50,000 replacements took 1.5 s.
+
+**What it did.** The last discard ran for 30 s, and got 503 `it can't be done now`, in both of two runs
+with nothing else on the machine. A retry got 200 after another 20 to 22 s, with the right entries. A
+member of staff's edit, sent during the first try, waited 27 s. The sorter could still fetch its file.
+
+With 10,000 replacements, the discard took half a second. With the default added first, step 3 gave 1
+and 1, and it took under a second. But it got 503 then too, if a batch that replaced every entry had
+been discarded before step 2.
+
+### For the owner to decide
+None of these breaks a rule of SPEC.md, README.md or NOTES.md, so they aren't counted as bugs.
+- **Should every page say which plan it's from?** With an approval between two pages of
+  `/versions/latest/moves?since=1`, the first had version 2's A → B and the second version 3's A → C.
+  Both had the same `since` and `moved`. With a restore between two pages of `/draft/entries`, the pages
+  added up to a plan that never existed. Neither reply has a version or a revision to give that away.
+- **Should a new chute have to be confirmed?** Replacing `1`'s chute A with `a` was approved with just
+  `revision`, and sent 10,000 codes to `a`. Only the reports would have shown it.
+- **Should a first password have to be changed?** The supervisor who added ann signed in as her, made
+  an edit, and approved it as themselves. The version's log, which can't be changed, says that ann did.
+- **Should a closed supervisor's request still sign someone out?** A `DELETE /accounts/ann/sessions`
+  was held back by its last byte until its sender's account had been closed. It got 204, and ended ann's
+  sessions. The sorter's could be ended that way too.
+- **Should the health check fail without the database?** It gave 200 while the sorter's file got 503,
+  so a monitor that uses it wouldn't notice. The server recovered by itself once the database was back.
+- **Should README.md say how much memory the largest plan needs?** A restore that rewrote 50,000
+  entries got 500 with `STET_MEMORY=192M`, and with 256M beside eleven readers. It worked with 256M
+  alone, and with 512M beside the readers.
+
+### What was tried
+All of it was against the built program.
+- JSON with repeated, missing, extra and mistyped fields, repeated query parameters, one list's cursor
+  on another, odd paths, passwords and idempotency keys, and one key from two accounts.
+- The sorter's file by HEAD, and with range and cache headers.
+- Restores, edits and approvals of 50,000 entries beside constant sign-ins, sign-outs and changes to
+  accounts, and beside eleven readers with one core or three database connections. On one core, a
+  restore took 14 s. Of 150 edits at once, 28 got 503 after 30 s, and the batch counted just the rest.
+- Batches of 500,000 edits, approved and discarded, and 1,200 versions, listed a page at a time.
+- One of two servers frozen at five points in a restore, which was undone, and held the other up for
+  3 s. One that got SIGTERM during a restore finished it.
+- A `pg_dump` loaded back and then used, two installations in one database, and restarts with other
+  settings for the first supervisor.
