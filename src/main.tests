@@ -1424,6 +1424,74 @@ test "a restore that's under way when its session ends changes nothing" {
   })
 }
 
+// ## A supervisor pages while the plan changes
+// These steps run in order, on one service.
+
+// Returns the path of the page after the first. `path` has a query already.
+fn second_page(client: TestClient, path: Str) -> Text {
+  "{path}&after={client.get(path).text_at("next")}"
+}
+
+fn page_across_edit(sue: TestClient, ann: TestClient) {
+  expect publish(sue, [add("", "M"), add("100", "A"), add("300", "A")]) == 1
+  _ = apply(sue, [put(2, "100", "B"), put(3, "300", "B")])
+  firsts = ["moves", "chutes", "entries", "edits"].map(list => "/draft/{list}?limit=1")
+  seconds = firsts.map(path => second_page(sue, path))
+
+  expect conflict_code(send(ann, [add("100", "X")])) == "ambiguous"
+  expect runs_of(sue.get(seconds[0])) == ["30000-30099 A B"]
+  before = firsts.map(path => sue.get(path))
+
+  expect send(ann, [add("050", "X")]).body == `{"revision":7,"entry_ids":[7]}`
+  for path in seconds { expect conflict_code(sue.get(path)) == "plan_changed" }
+  for page in before { expect page.int_at("revision") == 6 }
+
+  again = sue.get("/draft/moves")
+  expect again.int_at("revision") == 7
+  expect runs_of(again) == ["05000-05099 M X", "10000-10099 A B", "30000-30099 A B"]
+}
+
+fn page_across_approval(sue: TestClient) {
+  expect approve(sue, 7).int_at("last_version") == 2
+  first = "/versions/latest/moves?since=1&limit=2"
+  expect sue.get(first).int_at("version") == 2
+  second = second_page(sue, first)
+
+  seen = apply(sue, [put(2, "100", "C"), put(3, "300", "C")])
+  expect runs_of(sue.get(second)) == ["30000-30099 A B"]
+  expect approve(sue, seen).int_at("last_version") == 3
+  expect conflict_code(sue.get(second)) == "plan_changed"
+
+  by_number = second.replace("latest", "2")
+  expect runs_of(sue.get(by_number)) == ["30000-30099 A B"]
+  kill()
+  start([])
+  expect runs_of(sue.get(by_number)) == ["30000-30099 A B"]
+
+  for at in by_number.cut_last('=').0.size + 1..by_number.size {
+    other = if by_number[at] == '3' { "2" } else { "3" }
+    expect sue.get("{by_number[..at]}{other}{by_number[at + 1..]}").status() == 400
+  }
+}
+
+fn page_across_restore(sue: TestClient) {
+  entries = second_page(sue, "/draft/entries?limit=1")
+  moves = second_page(sue, "/versions/1/moves?since=latest&limit=1")
+  versions = second_page(sue, "/versions?limit=1")
+  expect restore(sue, "1", 11).int_at("last_version") == 4
+  for path in [entries, moves] { expect conflict_code(sue.get(path)) == "plan_changed" }
+  expect sue.get(versions).int_at("items.0.number") == 2
+}
+
+test "a supervisor who is paging is told when the plan has changed" {
+  with_server(() => {
+    (sue, ann) = sue_and_ann()
+    page_across_edit(sue, ann)
+    page_across_approval(sue)
+    page_across_restore(sue)
+  })
+}
+
 // ## Access
 
 fn set_up_shift(name: Str) -> Customer {
