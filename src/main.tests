@@ -1492,6 +1492,146 @@ test "a supervisor who is paging is told when the plan has changed" {
   })
 }
 
+// ## Every list of a plan, a page at a time
+
+// `plan` is "draft" or a version's name.
+data Address { list: Text, plan: Text, since: Text? = none }
+
+fn all_addresses() -> List<Address> {
+  var addresses = List<Address>()
+  for plan in ["draft", "1", "2", "latest"] {
+    for list in report_names + ["edits"] { addresses.push(Address { list, plan }) }
+    for list in ["moves", "chutes"] {
+      for since in ["1", "latest"] { addresses.push(Address { list, plan, since }) }
+    }
+  }
+
+  addresses + [Address { list: "entries", plan: "draft" }]
+}
+
+fn Address.get(self, client: TestClient, query: Str) -> Reply {
+  path = if @plan == "draft" { "/draft" } else { "/versions/{@plan}" }
+  since = if @since is some(name) { "&since={name}" } else { "" }
+  client.get("{path}/{@list}?{query}{since}")
+}
+
+// The plan is a revision or a version, as `field` says. The base is 0 if there's none.
+data Meaning { field: Text, number: Int, base: Int }
+
+// `head` is the reply to GET /draft.
+fn Address.meaning(self, head: Reply) -> Meaning {
+  latest = head.int_at("last_version")
+  version = @plan.to_int() else latest
+  base = if @list != "moves" and @list != "chutes" {
+    0
+  } else if @since is some(name) {
+    name.to_int() else latest
+  } else if @plan == "draft" {
+    latest
+  } else {
+    version - 1
+  }
+
+  if @plan == "draft" {
+    return Meaning { field: "revision", number: head.int_at("revision"), base }
+  }
+
+  Meaning { field: "version", number: version, base }
+}
+
+fn items_of(page: Reply) -> List<Text> {
+  List.filled_by(page.int_at("items.size"), at => page.json_at("items.{at}"))
+}
+
+// A first page of one item, and the whole list as it was at that moment.
+data Bookmark { address: Address, meaning: Meaning, first: Reply, whole: List<Text> }
+
+// Begins every list that has more than one item.
+fn bookmark_all(client: TestClient) -> List<Bookmark> {
+  head = client.get("/draft")
+  bookmarks = all_addresses().map(address => Bookmark {
+    address,
+    meaning: address.meaning(head),
+    first: address.get(client, "limit=1"),
+    whole: items_of(address.get(client, "limit=1000")),
+  })
+
+  bookmarks.filter(it => it.whole.size > 1)
+}
+
+// Follows `next` at `address`, which gives the rest of the same list or nothing at all.
+fn Bookmark.carry_on(self, client: TestClient, address: Address, head: Reply) {
+  var page = address.get(client, "limit=2&after={@first.text_at("next")}")
+  if address.meaning(head) != @meaning {
+    expect conflict_code(page) == "plan_changed"
+    return
+  }
+
+  var pages_read: List<Reply> = [@first, page]
+  while page.contains(`"next"`) {
+    page = address.get(client, "limit=2&after={page.text_at("next")}")
+    pages_read.push(page)
+  }
+
+  expect pages_read.flat_map(items_of) == @whole
+  for each_page in pages_read { expect each_page.int_at(@meaning.field) == @meaning.number }
+}
+
+// Leaves two versions and a batch. Each has two idle entries, and two runs that the others lack.
+fn fill_every_list(sue: TestClient) {
+  copies = List.filled(3, add("5", "M"))
+  _ = publish(sue, [add("", "M"), add("100", "A"), add("300", "A")] + copies)
+  _ = publish(sue, [put(2, "100", "B"), put(3, "300", "B")])
+  _ = apply(sue, [put(2, "100", "C"), put(3, "300", "C")])
+}
+
+type Meanwhile = refused_edit | restart | one_edit | undone_edit | approval | discard | restore
+
+fn Meanwhile.happen(self, sue: TestClient, revision: Int) {
+  match self {
+    :refused_edit => expect send(sue, [add("100", "X")]).status() == 409
+    :restart => {
+      kill()
+      start([])
+    }
+    :one_edit => _ = apply(sue, [add("050", "X")])
+    :undone_edit => _ = apply(sue, [add("050", "X"), remove(revision + 1)])
+    :approval => expect approve(sue, revision).status() == 201
+    :discard => discard_batch(sue)
+    :restore => expect restore(sue, "1", revision).status() == 201
+  }
+}
+
+test "whatever happens between two pages, they list one plan's items once each, or are refused" {
+  set_time_limit(5m)
+  with_server(() => {
+    sue = sign_in("sue")
+    fill_every_list(sue)
+    meanwhile = each(Meanwhile.all)
+    if meanwhile == :restore { discard_batch(sue) }
+    bookmarks = bookmark_all(sue)
+    expect bookmarks.size == if meanwhile == :restore { 27 } else { 30 }
+
+    meanwhile.happen(sue, sue.get("/draft").int_at("revision"))
+    head = sue.get("/draft")
+    for bookmark in bookmarks { bookmark.carry_on(sue, bookmark.address, head) }
+  })
+}
+
+test "a `next` is good for its own plan and base by any of their names, and for no others" {
+  set_time_limit(5m)
+  with_server(() => {
+    sue = sign_in("sue")
+    fill_every_list(sue)
+    head = sue.get("/draft")
+    for bookmark in bookmark_all(sue) {
+      for address in all_addresses() {
+        if address.list == bookmark.address.list { bookmark.carry_on(sue, address, head) }
+      }
+    }
+  })
+}
+
 // ## Access
 
 fn set_up_shift(name: Str) -> Customer {
