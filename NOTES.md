@@ -25,6 +25,8 @@
 11. A restored version has exactly the entries of the version that it restores, ids included.
 12. A restore never drops anyone's unapproved edit, or sends one to the sorter.
 13. A refused restore changes nothing.
+14. Pages that are reached by following `next` are all from one plan and one base, and list each of
+    its items once. That's for the lists under `/draft` and `/versions/:n`.
 
 ## Other rules
 - A range means just what its prefixes would mean one by one.
@@ -52,9 +54,12 @@
 - `restored_from` is the version that was asked for, even if that one was itself restored.
 - An empty `?chute=` is malformed. A `?since=` that's empty, 0 or not a number names no version, and
   gets 404.
-- A report's `next` holds only a position, so `since` and `chute` are sent again with each page. If
-  the draft changes between pages, the next page is from the new revision, and begins with the first
-  run that ends after the last one shown.
+- `since` and `chute` are sent again with each page of a report. With another `chute`, a `next`
+  carries on from the same code.
+- The draft is another plan at each revision, even if its entries are the same, and is never the same
+  plan as a version. So a `next` from `/draft/edits` gets `plan_changed` on the version that it became.
+- A `next` from another kind of list gets 400, and so does one from a build whose `next` didn't name
+  its plan. A version that doesn't exist gets 404, whatever the `next`.
 - Only this service writes the draft. If another program does leave it ambiguous, it can't be
   approved, and edits get 500 until one mends it, the batch is discarded or a version is restored.
   Lookups and reports still answer, by the oldest entry. A stored entry that can't be read gives 500

@@ -81,7 +81,7 @@ Once they're mended, the supervisor looks again, and approves that revision with
 Version 2 turns out to be wrong. The supervisor sees what going back to version 1 would move, and restores it at the draft's revision:
 
     api "$url/versions/1/moves?since=latest"
-    # {"since":2,"moved":10000,"items":[{"first":"80000","last":"89999","from":"B9","to":"MANUAL"}]}
+    # {"version":1,"since":2,"moved":10000,"items":[{"first":"80000","last":"89999","from":"B9","to":"MANUAL"}]}
 
     api $url/draft
     # {"revision":10,"last_version":2,"batch_size":0}
@@ -118,9 +118,11 @@ All but `POST /session` and `GET /healthz` need a session's token. Those marked 
 | `GET /versions`, `GET /versions/:n`, `GET /versions/:n/edits` | Shows the versions, who approved one, or its batch. `:n` may be `latest` in any route |
 | `GET /versions/:n/plan.csv` | Downloads the sorter's file. The first row that matches a code decides it |
 
-A list has `items`, and a `next` to pass as `?after=` if there are more. An edit, an approval, a discard or a restore that's sent again within a day, with the same `Idempotency-Key` header, is done once.
+A list has `items`, and a `next` to pass as `?after=` if there are more. Each page of a list under `/draft` gives the `revision` that it's from, and each one under `/versions/:n` gives that version's number as `version`. Their `next` is good only for that plan and its base, on any copy of the server. It gets 409 `plan_changed` once the draft's revision has changed, or `latest` means another version. Start again then, or carry on with the version's number in place of `latest`. A `next` that's been altered gets 400.
 
-Moves and chutes compare a plan with a *base*, and a code *moves* if its lookups in the two differ in chute. The base is the version before the plan, or the one that `?since=` names, which may be `latest`. The reply's `since` is its number, or null if there's no earlier version and the base is an empty plan. Each page of a report on the draft gives the `revision` that it's from.
+An edit, an approval, a discard or a restore that's sent again within a day, with the same `Idempotency-Key` header, is done once.
+
+Moves and chutes compare a plan with a *base*, and a code *moves* if its lookups in the two differ in chute. The base is the version before the plan, or the one that `?since=` names, which may be `latest`. The reply's `since` is its number, or null if there's no earlier version and the base is an empty plan.
 
 An approval's or a restore's `moved` is how many codes the supervisor expects to move since the last version, from 0 to 100,000. It's required if more than 10,000 move, except for version 1, and has to be exact whenever it's given.
 
@@ -184,5 +186,6 @@ It doesn't check for ambiguity, and a role that may alter its tables can turn th
 - Sessions, their limits, and who has which role. That includes stopping a write that's under way when its session ends.
 - Edits and approvals that race, also across two real servers, requests that are sent twice, and an approval that meets a crash or a lost reply.
 - Restores that race each other and an edit, meet a crash or a lost reply, or are of versions that an older build stored. That a refused one stores nothing is tested too.
-- That a report's page is from one revision, and that an approval or a restore is compared with the version that's last, while others edit and approve.
+- That the pages reached by `next` are from one plan and one base, and list each item once. Every list is paged across edits, approvals, discards, restores and restarts.
+- That a page is from one revision, and that an approval or a restore is compared with the version that's last, while others edit and approve.
 - The largest plan, of 50,000 entries. At that size an edit takes under a second, an approval one or two, a restore up to about three, a lookup under a tenth of one, and a report's page about a fifth, even if every code moves. slow/worst_plans.py times the plans that are hardest for the reports and for a restore.

@@ -2,11 +2,12 @@
 // one is that of the version after the last.
 import json { Json }
 import sql { Row }
-import server/db { Page, PageRequest, Tx }
+import server/db { PageRequest, Tx }
 import server/http { SignedIn }
 import server/tables
 import ./accounts { Supervisor }
 import ./draft { Change, Head }
+import ./pages { Listing, PlanId, PlanPage }
 import ./plan { Chute }
 import ./postal { PrefixRange }
 
@@ -43,8 +44,12 @@ pub fn record(edit tx: Tx, editor: SignedIn<Text>, version: Int, changes: [Chang
   _ = tx.insert_all(Edits.rows(), logged)
 }
 
-pub fn list(edit tx: Tx, version: Int, wanted: PageRequest) -> Page<LoggedEdit> {
-  tx.page<LoggedEdit>(Edits.rows().where("version = {version}"), "revision", wanted)
+// `plan` is what the batch has made, which is that version or, while it's open, the draft.
+pub fn list(edit tx: Tx, version: Int, plan: PlanId, wanted: PageRequest) -> PlanPage<LoggedEdit> {
+  listing = Listing { name: "edits", plan }
+  listing.page(wanted, by_revision => {
+    tx.page<LoggedEdit>(Edits.rows().where("version = {version}"), "revision", by_revision)
+  })
 }
 
 pub fn delete_open(edit tx: Tx, _: Supervisor, head: Head) {

@@ -1,12 +1,13 @@
 // Staff read and edit the draft.
 import json { Json }
-import server/db { Page, Tx }
+import server/db { Tx }
 import server/http { SignedIn }
 import server/owned
 import server/verbs { Verbs }
 import ./batches { LoggedEdit }
 import ./draft { Edit, Head }
 import ./draft_store
+import ./pages { Listing, PlanPage }
 import ./plan { NumberedEntry }
 import ./refusals
 
@@ -15,7 +16,7 @@ pub const whole_plan = http.Options { max_body: 262_144, cpu: 5s }
 
 pub fn add_routes(edit router: http.Router<Text>) {
   router.query("GET /draft", show)
-  router.read("GET /draft/entries", list_entries)
+  router.query("GET /draft/entries", list_entries)
   router.query("GET /draft/edits", show_batch)
   router.with(whole_plan, group => group.change("POST /draft/edits", apply_edits))
 }
@@ -24,17 +25,15 @@ pub type Paging = owned.Wanted<1000>
 
 fn show(_: SignedIn<Text>, edit tx: Tx) -> Head { draft_store.head(edit tx) }
 
-fn list_entries(_: SignedIn<Text>, paging: Paging) -> Page<NumberedEntry> {
-  db.page<NumberedEntry>(draft_store.entries(), "id", paging.page())
+fn list_entries(_: SignedIn<Text>, edit tx: Tx, paging: Paging) -> PlanPage<NumberedEntry> {
+  listing = Listing { name: "entries", plan: :revision(draft_store.head(edit tx).revision) }
+  listing.page(paging.page(), wanted => tx.page<NumberedEntry>(draft_store.entries(), "id", wanted))
 }
 
 // The revision is read along with the edits, so approving it approves just those.
-data OpenBatch is Json { revision: Int, items: List<LoggedEdit>, next: Text? }
-
-fn show_batch(_: SignedIn<Text>, edit tx: Tx, paging: Paging) -> OpenBatch {
+fn show_batch(_: SignedIn<Text>, edit tx: Tx, paging: Paging) -> PlanPage<LoggedEdit> {
   head = draft_store.head(edit tx)
-  page = batches.list(edit tx, head.next_version(), paging.page())
-  OpenBatch { revision: head.revision, items: page.items, next: page.next }
+  batches.list(edit tx, head.next_version(), :revision(head.revision), paging.page())
 }
 
 type EditList = List<Edit> where 1 <= it.size <= 1000, "must have 1 to 1000 edits"

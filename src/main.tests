@@ -11,7 +11,6 @@ import server/scenarios {
   Call, Reply, TestClient, anonymous, as_user, becomes_true, kill, start, wait,
 }
 import server/test_db
-import ./pages
 
 with scenarios
 
@@ -719,13 +718,13 @@ test "a supervisor discards a batch, and the draft goes back to the last version
     expect ann.get("/draft/entries").int_at("items.size") == 0
 
     _ = publish(sue, [add("", "A"), add("1", "B")])
-    approved = ann.get("/draft/entries").body
+    approved = ann.get("/draft/entries").json_at("items")
     seen = apply(ann, [remove(4), put(3, "", "C"), add("1", "D")])
     expect discard(ann, seen).status() == 403
     expect discard(sue, seen - 1).text_at("code") == "batch_changed"
     expect discard(sue, seen).body == `{"revision":9,"last_version":1,"batch_size":0}`
 
-    expect ann.get("/draft/entries").body == approved
+    expect ann.get("/draft/entries").json_at("items") == approved
     expect ann.get("/draft/edits").int_at("items.size") == 0
     expect ann.get("/versions/1/edits").int_at("items.size") == 2
     expect approve(sue, seen).text_at("code") == "batch_changed"
@@ -791,7 +790,7 @@ test "moves compare with the version before, or with any that's asked for" {
 
     everything = `[{"first":"00000","last":"99999","from":null,"to":"A"}]`
     expect ann.get("/versions/1/moves").body
-      == `{"since":null,"moved":100000,"items":` + everything + "}"
+      == `{"version":1,"since":null,"moved":100000,"items":` + everything + "}"
     for (path, since, run) in [
       ("/draft/moves", 2, "00100-00199 B C"),
       ("/draft/moves?since=1", 1, "00100-00199 A C"),
@@ -830,14 +829,16 @@ test "a chute keeps the runs from or to it, and every page counts all of those" 
   })
 }
 
-test "an edit between two pages shows in the revision, and hides no move after the cursor" {
+test "an edit between two pages hides no move, even if it makes a run grow across the cursor" {
   with_server(() => {
     sue = sign_in("sue")
     _ = apply(sue, [add("1", "A"), add("5", "B")])
     next = sue.get("/draft/moves?limit=1").text_at("next")
     _ = apply(sue, [add("2", "A")])
-    rest = sue.get("/draft/moves?after={next}")
-    expect rest.int_at("revision") == 3 and runs_of(rest) == ["10000-29999 - A", "50000-59999 - B"]
+    expect conflict_code(sue.get("/draft/moves?after={next}")) == "plan_changed"
+    again = sue.get("/draft/moves")
+    expect again.int_at("revision") == 3
+      and runs_of(again) == ["10000-29999 - A", "50000-59999 - B"]
   })
 }
 
@@ -880,7 +881,7 @@ test "the chutes of both plans are listed in ASCII order, a page at a time" {
     expect ann.get("/draft/chutes").body == `{"revision":0,"since":null,"items":[]}`
     _ = publish(sue, [add("", "a")])
     expect ann.get("/versions/1/chutes").body
-      == `{"since":null,"items":[{"chute":"a","codes":100000,"gained":100000,"lost":0,"new":true}]}`
+      == `{"version":1,"since":null,"items":[{"chute":"a","codes":100000,"gained":100000,"lost":0,"new":true}]}`
     _ = publish(sue, [add("10", "9")])
     _ = apply(ann, [remove(3), add("100-104", "10"), add("2", "Z")])
 
@@ -914,7 +915,7 @@ test "the idle entries of the draft and of a version are listed by id, a page at
       == `{"revision":7,"items":[{"id":7,"prefix":"","chute":"A"}]}`
 
     expect ann.get("/versions/latest/idle").body
-      == `{"items":[{"id":2,"prefix":"1","chute":"B"},{"id":4,"prefix":"15","chute":"C"}]}`
+      == `{"version":1,"items":[{"id":2,"prefix":"1","chute":"B"},{"id":4,"prefix":"15","chute":"C"}]}`
     expect ann.get("/versions/2/idle").status() == 404
   })
 }
@@ -1618,6 +1619,27 @@ test "whatever happens between two pages, they list one plan's items once each, 
   })
 }
 
+test "a page of the draft's entries or edits is from the revision that it gives" {
+  with_server(() => {
+    (sue, ann) = sue_and_ann()
+    lists: List<Text> = ["entries", "edits"]
+    _ = tasks.map_index(3, i => {
+      var revision = 0
+      while revision < 8 {
+        if i == 2 {
+          revision = apply(sue, [add("{revision}", "A")])
+        } else {
+          page = ann.get("/draft/{lists[i]}")
+          revision = page.int_at("revision")
+          expect page.int_at("items.size") == revision
+        }
+      }
+
+      0
+    })
+  })
+}
+
 test "a `next` is good for its own plan and base by any of their names, and for no others" {
   set_time_limit(5m)
   with_server(() => {
@@ -1648,7 +1670,7 @@ fn set_up_shift(name: Str) -> Customer {
   _ = add_account(supervisor, "{name}-spare")
   _ = supervisor.delete("/accounts/{name}-spare/sessions")
 
-  seen = apply(supervisor, [add("", "MANUAL"), add("1", "B")])
+  seen = apply(supervisor, [add("", "MANUAL")] + List.filled(3, add("1", "B")))
   _ = approve(supervisor, seen, supervisor.get("/draft/moves").int_at("moved"))
   good = supervisor.get("/draft").int_at("last_version")
   _ = publish(supervisor, [add("40", "E")])
@@ -1656,14 +1678,17 @@ fn set_up_shift(name: Str) -> Customer {
   added = apply(staff, [add("2", "C")])
   _ = apply(staff, [put(added, "20", "C")])
   _ = discard(supervisor, apply(staff, [remove(added)]))
-  _ = apply(staff, [add("3", "D")])
+  _ = apply(staff, [add("3{good}", "D"), add("5{good}", "D")])
   for path in ["", "/edits", "/plan.csv", "/codes/10000"] { _ = staff.get("/versions/1{path}") }
   _ = staff.get("/draft/codes/10000")
-  for report in report_names {
-    for plan in ["/draft", "/versions/1"] {
-      _ = staff.get("{plan}/{report}?after={pages.cursor(report, "0")}&since=1&chute=B")
+  for plan in ["/draft", "/versions/1"] {
+    for report in report_names { _ = staff.get("{plan}/{report}?since=1&chute=B") }
+    for list in report_names + ["edits"] {
+      _ = staff.get(second_page(staff, "{plan}/{list}?limit=1"))
     }
   }
+
+  _ = staff.get(second_page(staff, "/draft/entries?limit=1"))
 
   Customer {
     people: [supervisor, staff],

@@ -9,7 +9,7 @@ import ./draft_routes { Paging }
 import ./draft_store
 import ./idle
 import ./moves { Run }
-import ./pages
+import ./pages { Listing, PlanId, PlanPage }
 import ./plan { Chute, NumberedEntry, Plan }
 import ./postal { code_text }
 import ./versions
@@ -25,22 +25,26 @@ pub fn add_routes(edit router: http.Router<Text>) {
   })
 }
 
-// The plan that a report is about. Only the draft has a revision. `previous` is the number of the
-// version before it, or 0 if there's none.
-data Subject { entries: Plan, revision: Int?, previous: Int }
+// The plan that a report is about. `previous` is the number of the version before it, or 0 if
+// there's none.
+data Subject { entries: Plan, id: PlanId, previous: Int }
 
 fn read_draft(edit tx: Tx) -> Subject {
   head = draft_store.head(edit tx)
   Subject {
     entries: draft_store.read_plan(edit tx),
-    revision: head.revision,
+    id: :revision(head.revision),
     previous: head.last_version,
   }
 }
 
 fn read_version(edit tx: Tx, name: Str) -> Subject {
   number = versions.find(edit tx, name).number
-  Subject { entries: versions.read_plan(edit tx, number), revision: none, previous: number - 1 }
+  Subject {
+    entries: versions.read_plan(edit tx, number),
+    id: :version(number),
+    previous: number - 1,
+  }
 }
 
 // An empty `since` or `chute` is refused. Ignoring it would answer another question.
@@ -68,6 +72,7 @@ fn show_run(run: Run) -> ShownRun {
 // `since` is `some(none)` if there's no base, so that it's null and isn't left out.
 data MovesPage is Json {
   revision: Int?,
+  version: Int?,
   since: Int??,
   moved: Int,
   items: List<ShownRun>,
@@ -89,11 +94,11 @@ fn moves_page(
 
   (number, base) = subject.read_base(edit tx, since)
   runs = moves.between(base, subject.entries, filter.chute)
-
-  // The key is a run's last code, so a run that grows across the cursor isn't skipped.
-  page = pages.of("moves", runs, paging.page(), run => Int(run.last), key => key.to_int())
+  listing = Listing { name: "moves", plan: subject.id, base: number }
+  page = listing.page_of(runs, paging.page(), run => Int(run.last), key => key.to_int())
   MovesPage {
-    revision: subject.revision,
+    revision: page.revision,
+    version: page.version,
     since: some(number),
     moved: moves.count(runs),
     items: page.items.map(show_run),
@@ -126,13 +131,26 @@ fn moves_in_version(
 
 // ## Chutes
 
-data ChutesPage is Json { revision: Int?, since: Int??, items: List<Tally>, next: Text? }
+data ChutesPage is Json {
+  revision: Int?,
+  version: Int?,
+  since: Int??,
+  items: List<Tally>,
+  next: Text?,
+}
 
 fn chutes_page(edit tx: Tx, subject: Subject, since: Since, paging: Paging) -> ChutesPage {
   (number, base) = subject.read_base(edit tx, since)
   tallies = chutes.compare(base, subject.entries)
-  page = pages.of("chutes", tallies, paging.page(), tally => tally.chute, key => Chute.of(key))
-  ChutesPage { revision: subject.revision, since: some(number), items: page.items, next: page.next }
+  listing = Listing { name: "chutes", plan: subject.id, base: number }
+  page = listing.page_of(tallies, paging.page(), tally => tally.chute, key => Chute.of(key))
+  ChutesPage {
+    revision: page.revision,
+    version: page.version,
+    since: some(number),
+    items: page.items,
+    next: page.next,
+  }
 }
 
 fn chutes_in_draft(_: SignedIn<Text>, edit tx: Tx, since: Since, paging: Paging) -> ChutesPage {
@@ -153,12 +171,11 @@ fn chutes_in_version(
 
 // ## Idle entries
 
-data IdlePage is Json { revision: Int?, items: List<NumberedEntry>, next: Text? }
+type IdlePage = PlanPage<NumberedEntry>
 
 fn idle_page(subject: Subject, paging: Paging) -> IdlePage {
-  rows = idle.entries(subject.entries)
-  page = pages.of("idle", rows, paging.page(), row => row.id, key => key.to_int())
-  IdlePage { revision: subject.revision, items: page.items, next: page.next }
+  listing = Listing { name: "idle", plan: subject.id }
+  listing.page_of(idle.entries(subject.entries), paging.page(), row => row.id, key => key.to_int())
 }
 
 fn idle_in_draft(_: SignedIn<Text>, edit tx: Tx, paging: Paging) -> IdlePage {

@@ -10,6 +10,7 @@ import ./batches { LoggedEdit }
 import ./draft { Draft, Head }
 import ./draft_routes { Paging }
 import ./draft_store
+import ./pages { PlanPage }
 import ./postal
 import ./refusals
 import ./sorter_file
@@ -123,9 +124,14 @@ fn list(_: SignedIn<Text>, paging: Paging) -> Page<Version> { versions.list(pagi
 
 fn show(_: SignedIn<Text>, edit tx: Tx, version: Str) -> Version { versions.find(edit tx, version) }
 
-fn show_batch(_: SignedIn<Text>, edit tx: Tx, version: Str, paging: Paging) -> Page<LoggedEdit> {
-  found = versions.find(edit tx, version)
-  batches.list(edit tx, found.number, paging.page())
+fn show_batch(
+  _: SignedIn<Text>,
+  edit tx: Tx,
+  version: Str,
+  paging: Paging,
+) -> PlanPage<LoggedEdit> {
+  number = versions.find(edit tx, version).number
+  batches.list(edit tx, number, :version(number), paging.page())
 }
 
 fn download(_: SignedIn<Text>, edit tx: Tx, version: Str) -> http.Response {

@@ -115,6 +115,16 @@ def check_races():
     must(200, "/draft/discard", {"revision": 21})
 
 
+def read_pages(path):
+    """Returns all of a list's items, asking each server for every other page."""
+    pages = [must(200, path)]
+    while "next" in pages[-1]:
+        status, page = call(f"{path}?after={pages[-1]['next']}", server=len(pages) % 2)
+        assert status == 200, (path, page)
+        pages.append(page)
+    return [item for page in pages for item in page["items"]]
+
+
 def check_largest_plan():
     rng = random.Random(1)
     prefixes = [""] + [f"{n:03}" for n in range(0, 1000, 2)]
@@ -129,6 +139,11 @@ def check_largest_plan():
     file = timed("export", lambda: must(200, "/versions/1/plan.csv"))
     rows = list(csv.DictReader(io.StringIO(file)))
     assert len(rows) == MAX_ENTRIES and {row["first_prefix"]: row["chute"] for row in rows} == chutes
+
+    entries = timed("50 pages of entries", lambda: read_pages("/draft/entries"))
+    assert [(entry["prefix"], entry["chute"]) for entry in entries] == list(chutes.items())
+    log = timed("50 pages of edits", lambda: read_pages("/versions/latest/edits"))
+    assert [edit["entry_id"] for edit in log] == [entry["id"] for entry in entries]
 
     ids = applied["entry_ids"]
     replacements = [{**add("1", "B" * 32), "op": "replace", "id": id} for id in ids]
