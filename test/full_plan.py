@@ -16,6 +16,7 @@ from itertools import groupby
 
 MAX_ENTRIES = 50_000
 MAX_EDITS = 1_000
+FEW_SECONDS = 8  # The largest write takes about three, and this leaves room for a busy machine.
 PASSWORD = "password of sue"
 PORTS = [int(os.environ["PORT"]), int(os.environ["PORT"]) + 1]
 opener = urllib.request.build_opener(urllib.request.ProxyHandler({}))
@@ -44,6 +45,18 @@ def timed(label, work):
     result = work()
     print(f"{label}: {time.monotonic() - began:.2f} s", flush=True)
     return result
+
+
+def promptly(status, path, body):
+    began = time.monotonic()
+    reply = timed(path, lambda: must(status, path, body))
+    assert time.monotonic() - began < FEW_SECONDS, f"{path} took more than a few seconds"
+    return reply
+
+
+def decide(status, path, **body):
+    """Approves, discards or restores, at the draft's revision."""
+    return promptly(status, path, {"revision": must(200, "/draft")["revision"], **body})
 
 
 def wait_until_up(server):
