@@ -12,7 +12,7 @@ from pathlib import Path
 
 sys.dont_write_bytecode = True
 sys.path.insert(0, str(Path(__file__).parent.parent / "test"))
-from full_plan import MAX_ENTRIES, add, apply_all, decide, must, read_pages, run
+from full_plan import MAX_ENTRIES, add, apply_all, decide, must, read_pages, run, sql
 
 CODES = [f"{n:05}" for n in range(MAX_ENTRIES - 1)]
 IDLE_SECONDS = 90
@@ -55,7 +55,9 @@ def check_discards():
 
 
 # Each check has a new service, in a schema of its own.
+checks = [check_restores, check_discards]
+sql(*(f"create schema {check.__name__}" for check in checks))
 url = os.environ["DATABASE_URL"]
-for check in check_restores, check_discards:
+for check in checks:
     os.environ["DATABASE_URL"] = f"{url}{'&' if '?' in url else '?'}schema={check.__name__}"
     run(check)

@@ -40,6 +40,11 @@ def must(status, path, body=None):
     return reply
 
 
+def sql(*commands):
+    arguments = [part for command in commands for part in ("-c", command)]
+    subprocess.run(["psql", "-qXv", "ON_ERROR_STOP=1", os.environ["DATABASE_URL"], *arguments], check=True)
+
+
 def timed(label, work):
     began = time.monotonic()
     result = work()

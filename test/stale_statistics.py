@@ -4,22 +4,15 @@ of the tables. Its own measuring is turned off, and they're measured here while 
 time, the large plans and batches are stored by SQL."""
 import os
 import shutil
-import subprocess
 import sys
 
 sys.dont_write_bytecode = True
-from full_plan import MAX_EDITS, MAX_ENTRIES, add, decide, must, promptly, run
+from full_plan import MAX_EDITS, MAX_ENTRIES, add, decide, must, promptly, run, sql
 
 TABLES = ["draft", "draft_entry", "plan_edit", "version", "version_entry"]
 
 # These are versions 1 to 5. Each has a chute of its own, so every code moves between any two.
 LARGE, SAME_IDS, OTHER_IDS, SMALL, OTHER_SMALL = range(1, 6)
-
-
-def sql(*commands):
-    arguments = [part for command in commands for part in ("-c", command)]
-    subprocess.run(["psql", "-qXv", "ON_ERROR_STOP=1", os.environ["DATABASE_URL"], *arguments], check=True)
-
 
 APPROVE = """
     insert into version select last_version + 1, (select count(*) from draft_entry), 'sue', now() from draft;
