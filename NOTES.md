@@ -5,6 +5,10 @@
   `revision`, but calls it approving a plan again, and doesn't lift rule 10. So for now it does: it
   takes `moved` just as an approval does, and gets `confirm_moves` after its other refusals. That
   adds a step to undoing a large mistake, but stops a mistyped version from making one.
+- Should a batch have a limit? It may have any number of edits, and a discard deletes their log, at
+  about 1.6 s for each million. So rule 15 doesn't hold for discarding several million edits, and at
+  about 20 million, which is 400 rewrites of the largest plan, the discard would time out. No ticket
+  gives a limit, so there's none for now.
 
 ## Rules that must always hold
 1. A code goes to the chute of the longest prefix that matches it.
@@ -27,6 +31,8 @@
 13. A refused restore changes nothing.
 14. Pages that are reached by following `next` are all from one plan and one base, and list each of
     its items once. That's for the lists under `/draft` and `/versions/:n`.
+15. Up to the largest plan, and with nobody else at work, an edit, an approval, a discard or a restore
+    takes a few seconds at most, whatever was done before it.
 
 ## Other rules
 - A range means just what its prefixes would mean one by one.

@@ -189,3 +189,4 @@ It doesn't check for ambiguity, and a role that may alter its tables can turn th
 - That the pages reached by `next` are from one plan and one base, and list each item once. Every list is paged across edits, approvals, discards, restores and restarts.
 - That a page is from one revision, and that an approval or a restore is compared with the version that's last, while others edit and approve.
 - The largest plan, of 50,000 entries. At that size an edit takes under a second, an approval one or two, a restore up to about three, a lookup under a tenth of one, and a report's page about a fifth, even if every code moves. slow/worst_plans.py times the plans that are hardest for the reports and for a restore.
+- That those writes stay within a few seconds when Postgres's statistics are out of date, as after the draft has been nearly empty. test/stale_statistics.py sets that up by hand, and slow/idle_service.py waits for it to happen. A discard of the largest plan takes a second or two, and about 1.6 s more for each million edits in its batch.

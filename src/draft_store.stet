@@ -71,9 +71,22 @@ pub fn update<T: Owned>(
   edit tx: Tx,
   change: pure fn(edit Draft) -> T fails error.Error,
 ) -> (T, Draft) {
+  prefer_indexes(edit tx)
   db_group.update(edit tx, db_group.key([]), Draft {}, draft_tables, Draft.is_valid, whole => {
     keep_rules(edit whole, change)
   })
+}
+
+// Each changed row is saved by a statement of its own. If Postgres last measured the table when it
+// was nearly empty, it would read all of it for each one. So for the rest of the transaction, it
+// has to use an index wherever there is one.
+fn prefer_indexes(edit tx: Tx) {
+  tx.execute("set local enable_seqscan = off")
+
+  // A read that has no index now looks so costly that it would be compiled, and given to several
+  // processes, which takes far longer than the read.
+  tx.execute("set local jit = off")
+  tx.execute("set local max_parallel_workers_per_gather = 0")
 }
 
 pub fn head(edit tx: Tx) -> Head { row.required(tx.one<Head>("select * from {Heads.rows()}")) }
