@@ -1484,12 +1484,21 @@ fn page_across_restore(sue: TestClient) {
   expect sue.get(versions).int_at("items.0.number") == 2
 }
 
-test "a supervisor who is paging is told when the plan has changed" {
+fn check_refused_restore(sue: TestClient) {
+  expect approve(sue, apply(sue, [add("5-6", "D")]), 20_000).int_at("last_version") == 5
+  refused = restore(sue, "3", 14)
+  report = "/versions/3/moves?since=latest"
+  expect unconfirmed(refused) == 20_300 and refused.text_at("error").contains(report)
+  expect sue.get(report).int_at("moved") == 20_300
+}
+
+test "a supervisor is told when the plan changes between pages, and what a restore would move" {
   with_server(() => {
     (sue, ann) = sue_and_ann()
     page_across_edit(sue, ann)
     page_across_approval(sue)
     page_across_restore(sue)
+    check_refused_restore(sue)
   })
 }
 
