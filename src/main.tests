@@ -1994,6 +1994,12 @@ fn Model.try_restore(edit self, edit rng: random.Rng, supervisor: TestClient) {
     expect conflict_code(reply) == "already_last"
   } else if not is_confirmed {
     expect unconfirmed(reply) == moved
+
+    // Whatever report the message names, it lists just what the restore would move.
+    message = reply.text_at("error")
+    paths = message.words().filter(word => word.starts_with("/"))
+    expect paths.size == 1
+    plan.check_moves(supervisor, paths[0], @versions[@versions.size - 1])
   } else {
     @versions.push(ModelPlan { ..plan, restored_from: number })
     @draft = plan
