@@ -1,10 +1,6 @@
 # Notes
 
 ## Open questions
-- Should a restore that moves more than 10,000 codes need their number? Its ticket asks only for
-  `revision`, but calls it approving a plan again, and doesn't lift rule 10. So for now it does: it
-  takes `moved` just as an approval does, and gets `confirm_moves` after its other refusals. That
-  adds a step to undoing a large mistake, but stops a mistyped version from making one.
 - Should a batch have a limit? It may have any number of edits, and a discard deletes their log, at
   about 1.6 s for each million. So rule 15 doesn't hold for discarding several million edits, and at
   about 20 million, which is 400 rewrites of the largest plan, the discard would time out. No ticket

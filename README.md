@@ -128,7 +128,7 @@ An approval's or a restore's `moved` is how many codes the supervisor expects to
 
 A refused edit gets 409, with its `edit_index` (from 0) and a `code` of `ambiguous`, `no_such_entry` or `plan_full`. If it's ambiguous, `conflicts_with` is the other entry, and `postal_code` is a code that both match. A refused approval or discard gets 409, with `batch_changed`, `batch_empty` or `no_default`. Failing those, an approval whose `moved` is wrong, or required and missing, gets `confirm_moves` and the true `moved`.
 
-Restoring a version that doesn't exist gets 404. After that, a refused restore gets 409, with the first that applies of `batch_changed`, `batch_open` (the batch has edits), `already_last` and `confirm_moves`.
+Restoring a version that doesn't exist gets 404. After that, a refused restore gets 409, with the first that applies of `batch_changed`, `batch_open` (the batch has edits), `already_last` and `confirm_moves`. The last one's message gives the path of the report that shows what would move, which is `/versions/:n/moves?since=latest`.
 
 ## What's proved, and what's tested
 

@@ -60,8 +60,18 @@ pub fn of_edit(refused: RefusedEdit, saved: Head) -> error.Error {
 
 data MovesError is Json { error: Text, code: Text, moved: Int }
 
-// `mover` names what would move the codes.
-pub fn of_decision(reason: Undecided, mover: Str = "The batch") -> error.Error {
+// A version's own moves are from the one before it, but restoring it moves codes from the last.
+fn ask_to_confirm(moved: Int, restoring: Int?) -> Text {
+  codes = moved.with_noun("code", "codes")
+  if restoring is some(number) {
+    "Restoring version {number} moves {codes}. Check /versions/{number}/moves?since=latest and give that number as `moved`."
+  } else {
+    "The batch moves {codes}. Check its moves, and give that number as `moved`."
+  }
+}
+
+// `restoring` is the version that was asked for, if the decision is a restore.
+pub fn of_decision(reason: Undecided, restoring: Int? = none) -> error.Error {
   match reason {
     :batch_changed => error.conflict(
       "The draft isn't at that revision. Look at its edits again.",
@@ -75,12 +85,7 @@ pub fn of_decision(reason: Undecided, mover: Str = "The batch") -> error.Error {
       error.conflict("The plan needs a default entry, whose prefix is empty.", code: "no_default")
     :damaged => error.new(500, "the stored plan is ambiguous")
     :confirm_moves(moved) => {
-      body = MovesError {
-        error: "{mover} moves {moved.with_noun("code", "codes")}. Check its moves, and give that number as `moved`.",
-        code: "confirm_moves",
-        moved,
-      }
-
+      body = MovesError { error: ask_to_confirm(moved, restoring), code: "confirm_moves", moved }
       with_body(error.conflict("the moves weren't confirmed"), json.encode(body))
     }
   }

@@ -112,7 +112,7 @@ fn restore(supervisor: Supervisor, edit tx: Tx, version: Str, seen: Approval) ->
   base = versions.read_plan(edit tx, last_version)
   (approved, saved) = draft_store.update(edit tx, whole => {
     whole.restore(seen.revision, number, earlier, base, seen.moved) catch reason {
-      fail refusals.of_decision(reason, "Restoring version {number}")
+      fail refusals.of_decision(reason, restoring: number)
     }
   })
 
