@@ -8,7 +8,7 @@ import tasks
 import server/access_test { Customer }
 import server/db { Schema }
 import server/scenarios {
-  Call, Reply, TestClient, anonymous, as_user, becomes_true, kill, start, wait,
+  Call, Reply, TestClient, anonymous, as_user, becomes_true, kill, set_peer, start, wait,
 }
 import server/test_db
 
@@ -1660,6 +1660,21 @@ test "a `next` is good for its own plan and base by any of their names, and for 
         if address.list == bookmark.address.list { bookmark.carry_on(sue, address, head) }
       }
     }
+  })
+}
+
+// ## The health check
+
+fn health() -> Int { anonymous().get("/healthz").status() }
+
+test "the health check fails while the database is cut off, and passes once it's back" {
+  with_server(() => {
+    expect health() == 200
+    set_peer("sql", :down)
+    expect becomes_true(3s, () => health() == 503)
+    set_peer("sql", :ok)
+    expect becomes_true(3s, () => health() == 200)
+    expect is_signed_in(sign_in("sue"))
   })
 }
 
