@@ -76,7 +76,8 @@
 - A session ends after about 15 idle minutes or 12 hours in all, and when its password changes. An
   account has at most 20, and a new one beyond that ends the least recently used.
 - A request to sign someone out is carried out even if its own session ends while it's under way.
-- The health check says that the server is up, even while its database is down.
+- The health check only asks whether the database answers a read. So it passes with one that's full
+  or read-only.
 - An account's name is 1 to 64 of a-z, 0-9, `-`, `_` and `.`, and doesn't begin with a dot. Signing
   in ignores its case. A password has at least 8 characters, and isn't a common one.
 - A role never changes, and a closed account's name is never used again. The last supervisor's

@@ -100,6 +100,7 @@ All but `POST /session` and `GET /healthz` need a session's token. Those marked 
 
 | Route | What it does |
 |-|-|
+| `GET /healthz` | Gives 200, or 503 while the database doesn't answer within two seconds |
 | `POST /session` | Signs in with `name` and `password`, and returns a `token` |
 | `GET /session` | Says who is signed in |
 | `DELETE /session`, `DELETE /sessions` | Signs out here, or at every terminal |
@@ -183,10 +184,12 @@ It doesn't check for ambiguity, and a role that may alter its tables can turn th
 
 ### Only tested
 - The SQL that loads and saves plans, which version a route reads, the replies, their pages and the batch's log. Long random runs of edits, approvals, discards, restores, reports and restarts go through the routes, and are compared with a plain model.
+- The health check, while the database refuses connections, drops them or is silent, and once it's back.
 - Sessions, their limits, and who has which role. That includes stopping a write that's under way when its session ends.
 - Edits and approvals that race, also across two real servers, requests that are sent twice, and an approval that meets a crash or a lost reply.
 - Restores that race each other and an edit, meet a crash or a lost reply, or are of versions that an older build stored. That a refused one stores nothing is tested too.
 - That the pages reached by `next` are from one plan and one base, and list each item once. Every list is paged across edits, approvals, discards, restores and restarts.
+- That the report that a refused restore names lists just what it would move.
 - That a page is from one revision, and that an approval or a restore is compared with the version that's last, while others edit and approve.
 - The largest plan, of 50,000 entries. At that size an edit takes under a second, an approval one or two, a restore up to about three, a lookup under a tenth of one, and a report's page about a fifth, even if every code moves. slow/worst_plans.py times the plans that are hardest for the reports and for a restore.
 - That those writes stay within a few seconds when Postgres's statistics are out of date, as after the draft has been nearly empty. test/stale_statistics.py sets that up by hand, and slow/idle_service.py waits for it to happen. A discard of the largest plan takes a second or two, and about 1.6 s more for each million edits in its batch.

@@ -1,9 +1,16 @@
-// The tables.
+// The database's tables, and whether it can be reached.
+import tasks
 import server/db
 import server/db_group
 import server/db_rules
 import server/idempotency_sql
 import server/session_sql
+
+// A database that has gone silent never refuses, so this doesn't wait long for it.
+pub fn is_reachable() -> Bool {
+  _ = tasks.limit_waits(2s, () => db.one<Int>("select 1")) catch _ { return false }
+  true
+}
 
 pub type Migrations {}
 

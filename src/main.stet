@@ -61,7 +61,7 @@ fn add_routes(edit router: http.Router<Text>) {
   version_routes.add_routes(edit router)
   lookups.add_routes(edit router)
   reports.add_routes(edit router)
-  router.health("/healthz", () => true)
+  router.health("/healthz", database.is_reachable)
 }
 
 fn main() {
