@@ -1,32 +1,25 @@
 // These tests run the real server beside an empty database, on a simulated network and clock.
 import error
 import json
-import keys { FakeKeys }
+import keys
 import random
 import sql
 import tasks
 import server/access_test { Customer }
 import server/db { Schema }
 import server/scenarios {
-  Call, PeerResponse, Reply, TestClient, anonymous, as_user, becomes_true, kill, set_peer, start,
-  wait,
+  Call, PeerResponse, Reply, TestClient, anonymous, becomes_true, kill, set_peer, start, wait,
 }
 import server/test_db
+import ./scenes/helpers {
+  add, add_account, apply, approve, chutes_of, conflict_code, discard, discard_batch, draft_state,
+  expect_moves, fake_keys, history, ids_of, is_signed_in, publish, publish_two, put, remove,
+  report_names, restore, runs_of, second_page, send, sign_in, sue_and_ann, try_password,
+  unconfirmed, with_server, with_server_on,
+}
 
 with scenarios
-
-// The test database accepts any client, so its password is empty.
-with Keys, KeyChecks = FakeKeys.with_keys([("DATABASE_URL", "".bytes)])
-
-const first_start: List<Str> = ["SUPERVISOR_NAME=sue", "SUPERVISOR_PASSWORD=password of sue"]
-
-fn with_server(scene: fn()) {
-  test_db.run(main, database.Migrations.steps, settings: first_start, scene)
-}
-
-fn try_password(name: Str, password: Str) -> Reply {
-  anonymous().post("/session", json.object().put("name", name).put("password", password).finish())
-}
+with Keys, keys.KeyChecks = fake_keys()
 
 test "the first supervisor comes from the settings, and signs in with their password" {
   with_server(() => {
@@ -35,17 +28,6 @@ test "the first supervisor comes from the settings, and signs in with their pass
     expect try_password("sue", "password of ann").status() == 401
     expect try_password("ann", "password of sue").status() == 401
   })
-}
-
-fn sign_in(name: Str, password: Str? = none) -> TestClient {
-  token = try_password(name, password else "password of {name}").text_at("token")
-  as_user(name).with_header("authorization", "Bearer {token}")
-}
-
-fn is_signed_in(client: TestClient) -> Bool {
-  status = client.get("/session").status()
-  expect status == 200 or status == 401
-  status == 200
 }
 
 test "a session says who is at the terminal, and outlasts a restart" {
@@ -86,18 +68,6 @@ test "a session ends when it's left idle, and after twelve hours however much it
 }
 
 // ## Accounts
-
-fn add_account(by: TestClient, name: Str, role: Str = "staff") -> Reply {
-  body = json.object().put("name", name).put("role", role).put("password", "password of {name}")
-  by.post("/accounts", body.finish())
-}
-
-// Returns the first supervisor and a member of staff, both signed in.
-fn sue_and_ann() -> (TestClient, TestClient) {
-  sue = sign_in("sue")
-  expect add_account(sue, "ann").status() == 201
-  (sue, sign_in("ann"))
-}
 
 test "only a supervisor manages accounts" {
   with_server(() => {
@@ -231,32 +201,6 @@ test "a new password stops a stolen session from adding a supervisor" {
 
 // ## Editing the draft
 
-fn add(prefix: Str, chute: Str) -> Text {
-  json.object().put("op", "add").put("prefix", prefix).put("chute", chute).finish()
-}
-
-fn put(id: Int, prefix: Str, chute: Str) -> Text {
-  json.object()
-    .put("op", "replace")
-    .put("id", id)
-    .put("prefix", prefix)
-    .put("chute", chute)
-    .finish()
-}
-
-fn remove(id: Int) -> Text { json.object().put("op", "remove").put("id", id).finish() }
-
-fn send(client: TestClient, edits: [Text]) -> Reply {
-  client.post("/draft/edits", `{"edits":[` + edits.join(",") + "]}")
-}
-
-// Returns the draft's new revision.
-fn apply(client: TestClient, edits: [Text]) -> Int { send(client, edits).int_at("revision") }
-
-fn draft_state(client: TestClient) -> List<Text> {
-  ["/draft", "/draft/entries", "/draft/edits"].map(path => client.get(path).body)
-}
-
 test "staff add, replace and remove entries, which outlast a restart" {
   with_server(() => {
     (_, ann) = sue_and_ann()
@@ -380,17 +324,6 @@ test "a typed code shows its chute in the draft, and the entry that decides it" 
 }
 
 // ## Versions
-
-fn approve(client: TestClient, revision: Int, moved: Int? = none) -> Reply {
-  var body = json.object().put("revision", revision)
-  if moved is some(count) { body = body.put("moved", count) }
-  client.post("/draft/approve", body.finish())
-}
-
-// Applies the edits and approves them. Returns the new version's number.
-fn publish(supervisor: TestClient, edits: [Text]) -> Int {
-  approve(supervisor, apply(supervisor, edits)).int_at("last_version")
-}
 
 test "each approved batch becomes the next version, and later edits leave it alone" {
   with_server(() => {
@@ -708,10 +641,6 @@ test "the sorter's file has a version's entries, longest first, and nothing that
   })
 }
 
-fn discard(client: TestClient, revision: Int) -> Reply {
-  client.post("/draft/discard", json.object().put("revision", revision).finish())
-}
-
 test "a supervisor discards a batch, and the draft goes back to the last version" {
   with_server(() => {
     (sue, ann) = sue_and_ann()
@@ -770,15 +699,6 @@ test "a batch is approved or discarded, and not both" {
 }
 
 // ## Reports
-
-// Writes each run as "first-last from to", with a dash for no chute.
-fn runs_of(reply: Reply) -> List<Text> {
-  page = json.parse(reply.body)
-  page.at("items").items().map(run => {
-    (from, to) = (run.at("from").opt_text() else "-", run.at("to").opt_text() else "-")
-    "{run.at("first").text()}-{run.at("last").text()} {from} {to}"
-  })
-}
 
 test "moves compare with the version before, or with any that's asked for" {
   with_server(() => {
@@ -867,15 +787,6 @@ test "a page is from one revision, whatever is edited and approved while it's re
   })
 }
 
-// Writes each row as "chute codes gained lost", and then "new" if it is.
-fn chutes_of(reply: Reply) -> List<Text> {
-  page = json.parse(reply.body)
-  page.at("items").items().map(row => {
-    counts = ["codes", "gained", "lost"].map(name => "{row.at(name).int()}").join(" ")
-    "{row.at("chute").text()} {counts}{if row.at("new").bool() { " new" } else { "" }}"
-  })
-}
-
 test "the chutes of both plans are listed in ASCII order, a page at a time" {
   with_server(() => {
     (sue, ann) = sue_and_ann()
@@ -921,8 +832,6 @@ test "the idle entries of the draft and of a version are listed by id, a page at
   })
 }
 
-const report_names: List<Text> = ["moves", "chutes", "idle"]
-
 test "a report refuses a limit or a cursor just as the list of entries does" {
   with_server(() => {
     sue = sign_in("sue")
@@ -945,12 +854,6 @@ test "a report refuses a limit or a cursor just as the list of entries does" {
 }
 
 // ## Approving a large move
-
-// Returns the true number that a refused approval gives.
-fn unconfirmed(reply: Reply) -> Int {
-  expect reply.status() == 409 and reply.text_at("code") == "confirm_moves"
-  reply.int_at("moved")
-}
 
 test "a move of more than 10,000 codes needs their exact number, and a refusal changes nothing" {
   with_server(() => {
@@ -1028,19 +931,6 @@ test "an approval that waits behind another counts its moves from the version th
 
 // ## A supervisor checks each batch
 // These steps run in order, on one service.
-
-fn ids_of(reply: Reply) -> List<Int> {
-  page = json.parse(reply.body)
-  page.at("items").items().map(entry => entry.at("id").int())
-}
-
-fn expect_moves(reply: Reply, moved: Int, runs: [Text]) {
-  expect reply.int_at("moved") == moved and runs_of(reply) == runs
-}
-
-fn discard_batch(supervisor: TestClient) {
-  expect discard(supervisor, supervisor.get("/draft").int_at("revision")).status() == 200
-}
 
 const first_runs: List<Text> = [
   "00000-09999 - MANUAL",
@@ -1155,26 +1045,6 @@ test "a supervisor checks each batch, and then approves or discards it" {
 // ## A supervisor goes back
 // These steps run in order, on one service.
 
-fn restore(client: TestClient, version: Str, revision: Int, moved: Int? = none) -> Reply {
-  var body = json.object().put("revision", revision)
-  if moved is some(count) { body = body.put("moved", count) }
-  client.post("/versions/{version}/restore", body.finish())
-}
-
-fn conflict_code(reply: Reply) -> Text {
-  expect reply.status() == 409
-  reply.text_at("code")
-}
-
-// Writes each version as its number, and then the one that it restores, if any.
-fn history(client: TestClient) -> List<Text> {
-  page = json.parse(client.get("/versions").body)
-  page.at("items").items().map(version => {
-    number = version.at("number").int()
-    if version.at("restored_from").opt_int() is some(n) { "{number} from {n}" } else { "{number}" }
-  })
-}
-
 fn draft_ids(client: TestClient) -> List<Int> { ids_of(client.get("/draft/entries")) }
 
 fn file_of(client: TestClient, version: Str) -> Text {
@@ -1279,13 +1149,6 @@ test "a supervisor goes back to an earlier version, and forth again" {
 
 // ## Restoring, at its edges
 
-// Version 1 sends code 10000 to A, and version 2 to B. Returns the draft's revision.
-fn publish_two(supervisor: TestClient) -> Int {
-  _ = publish(supervisor, [add("", "A")])
-  _ = publish(supervisor, [add("10", "B")])
-  supervisor.get("/draft").int_at("revision")
-}
-
 test "a restore that moves more than 10,000 codes needs their exact number, as an approval does" {
   with_server(() => {
     sue = sign_in("sue")
@@ -1348,7 +1211,7 @@ test "versions that were stored before there were restores can be restored" {
     """
 
   earlier_steps = database.Migrations.steps[..23]  // The next one is `add_restored_from`.
-  test_db.run(main, earlier_steps, settings: first_start, inserts: [stored], () => {
+  with_server_on(earlier_steps, [stored], () => {
     sue = sign_in("sue")
     expect restore(sue, "1", 5).status() == 201
     expect history(sue) == ["3 from 1", "2", "1"] and file_of(sue, "3") == file_of(sue, "1")
@@ -1428,11 +1291,6 @@ test "a restore that's under way when its session ends changes nothing" {
 
 // ## A supervisor pages while the plan changes
 // These steps run in order, on one service.
-
-// Returns the path of the page after the first. `path` has a query already.
-fn second_page(client: TestClient, path: Str) -> Text {
-  "{path}&after={client.get(path).text_at("next")}"
-}
 
 fn page_across_edit(sue: TestClient, ann: TestClient) {
   expect publish(sue, [add("", "M"), add("100", "A"), add("300", "A")]) == 1
