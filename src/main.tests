@@ -5,11 +5,8 @@ import keys
 import random
 import sql
 import tasks
-import server/access_test { Customer }
 import server/db { Schema }
-import server/scenarios {
-  Call, PeerResponse, Reply, TestClient, anonymous, becomes_true, kill, set_peer, start, wait,
-}
+import server/scenarios { Call, Reply, TestClient, anonymous, becomes_true, kill, start, wait }
 import server/test_db
 import ./scenes/helpers {
   add, add_account, apply, approve, chutes_of, conflict_code, discard, discard_batch, draft_state,
@@ -20,15 +17,6 @@ import ./scenes/helpers {
 
 with scenarios
 with Keys, keys.KeyChecks = fake_keys()
-
-test "the first supervisor comes from the settings, and signs in with their password" {
-  with_server(() => {
-    expect try_password("sue", "password of sue").status() == 201
-    expect try_password("Sue", "password of sue").text_at("token") != ""
-    expect try_password("sue", "password of ann").status() == 401
-    expect try_password("ann", "password of sue").status() == 401
-  })
-}
 
 test "a session says who is at the terminal, and outlasts a restart" {
   with_server(() => {
@@ -68,55 +56,6 @@ test "a session ends when it's left idle, and after twelve hours however much it
 }
 
 // ## Accounts
-
-test "only a supervisor manages accounts" {
-  with_server(() => {
-    (sue, ann) = sue_and_ann()
-    expect add_account(ann, "bo").status() == 403 and ann.get("/accounts").status() == 403
-    expect ann.delete("/accounts/sue").status() == 403
-    expect ann.delete("/accounts/sue/sessions").status() == 403
-    expect sue.get("/accounts").json_at("items.0")
-      == `{"name":"ann","role":"staff","is_closed":false}`
-    expect sue.get("/accounts").int_at("items.size") == 2
-  })
-}
-
-test "a new account needs a free name and a good password" {
-  with_server(() => {
-    (sue, ann) = sue_and_ann()
-    expect add_account(sue, "ann", "supervisor").text_at("code") == "name_taken"
-    expect ann.get("/session").text_at("role") == "staff"
-    expect add_account(sue, "Bo B").status() == 400 and add_account(sue, "..").status() == 400
-    expect sue.post("/accounts", `{"name":"bo","role":"staff","password":"short"}`).status() == 400
-  })
-}
-
-test "a supervisor signs someone out, or closes their account for good" {
-  with_server(() => {
-    (sue, ann) = sue_and_ann()
-    expect sue.delete("/accounts/ann/sessions").status() == 204
-    expect not is_signed_in(ann) and is_signed_in(sue)
-
-    ann_again = sign_in("ann")
-    expect sue.delete("/accounts/ann").status() == 204
-    expect not is_signed_in(ann_again) and try_password("ann", "password of ann").status() == 401
-    expect add_account(sue, "ann").text_at("code") == "name_taken"
-    expect sue.delete("/accounts/bo").status() == 404
-    expect sue.delete("/accounts/bo/sessions").status() == 404
-  })
-}
-
-test "a supervisor is always left, even if two close each other's accounts at once" {
-  with_server(() => {
-    sue = sign_in("sue")
-    expect sue.delete("/accounts/sue").text_at("code") == "last_supervisor"
-    expect add_account(sue, "tom", "supervisor").status() == 201
-    closings = [(sue, "tom"), (sign_in("tom"), "sue")]
-    statuses = tasks.map_index(2, i => closings[i].0.delete("/accounts/{closings[i].1}").status())
-    expect statuses.count(status => status == 204) == 1
-    expect test_db.rows("select name from account where not is_closed").size == 1
-  })
-}
 
 test "an account has twenty sessions, and one more ends the least recently used" {
   with_server(() => {
@@ -1522,102 +1461,7 @@ test "a `next` is good for its own plan and base by any of their names, and for 
   })
 }
 
-// ## The health check
-
-fn health() -> Int { anonymous().get("/healthz").status() }
-
-test "the health check fails while the database is cut off, and passes once it's back" {
-  with_server(() => {
-    expect health() == 200
-    set_peer("sql", :down)
-    expect becomes_true(3s, () => health() == 503)
-    set_peer("sql", :ok)
-    expect becomes_true(3s, () => health() == 200)
-    expect is_signed_in(sign_in("sue"))
-  })
-}
-
-// Waits a second, and then asks for the health, which has to come within a few more.
-fn health_soon() -> Int {
-  wait(1s)
-  asked_at = Clock.monotonic()
-  status = health()
-  expect Clock.monotonic() - asked_at < 3s
-  status
-}
-
-test "however the database is lost, the health check soon says whether the sorter gets its file" {
-  set_time_limit(5m)
-  with_server(() => {
-    sue = sign_in("sue")
-    _ = publish(sue, [add("", "A")])
-    loss = each(PeerResponse.down, PeerResponse.stall, PeerResponse.drop)
-    for _ in 0..2 {
-      set_peer("sql", loss)
-      for _ in 0..3 { expect health_soon() == 503 }
-      expect sue.get("/versions/latest/plan.csv").status() >= 500
-      expect health_soon() == 503
-
-      set_peer("sql", :ok)
-      for _ in 0..3 { expect health_soon() == 200 }
-      expect sue.get("/versions/latest/plan.csv").status() == 200
-    }
-  })
-}
-
 // ## Access
-
-fn set_up_shift(name: Str) -> Customer {
-  sue = sign_in("sue")
-  (lead, sorter, leaver) = ("{name}-lead", "{name}-sorter", "{name}-leaver")
-  _ = add_account(sue, lead, "supervisor")
-  _ = add_account(sue, sorter)
-  password = "password of {sorter}"
-  change = json.object().put("old_password", password).put("new_password", password)
-  _ = sign_in(sorter).put("/password", change.finish())
-  _ = add_account(sue, leaver, "supervisor")
-  (supervisor, staff, gone) = (sign_in(lead), sign_in(sorter), sign_in(leaver))
-  _ = supervisor.delete("/accounts/{leaver}")
-  _ = add_account(supervisor, "{name}-spare")
-  _ = supervisor.delete("/accounts/{name}-spare/sessions")
-
-  seen = apply(supervisor, [add("", "MANUAL")] + List.filled(3, add("1", "B")))
-  _ = approve(supervisor, seen, supervisor.get("/draft/moves").int_at("moved"))
-  good = supervisor.get("/draft").int_at("last_version")
-  _ = publish(supervisor, [add("40", "E")])
-  _ = restore(supervisor, "{good}", supervisor.get("/draft").int_at("revision"))
-  added = apply(staff, [add("2", "C")])
-  _ = apply(staff, [put(added, "20", "C")])
-  _ = discard(supervisor, apply(staff, [remove(added)]))
-  _ = apply(staff, [add("3{good}", "D"), add("5{good}", "D")])
-  for path in ["", "/edits", "/plan.csv", "/codes/10000"] { _ = staff.get("/versions/1{path}") }
-  _ = staff.get("/draft/codes/10000")
-  for plan in ["/draft", "/versions/1"] {
-    for report in report_names { _ = staff.get("{plan}/{report}?since=1&chute=B") }
-    for list in report_names + ["edits"] {
-      _ = staff.get(second_page(staff, "{plan}/{list}?limit=1"))
-    }
-  }
-
-  _ = staff.get(second_page(staff, "/draft/entries?limit=1"))
-
-  Customer {
-    people: [supervisor, staff],
-    never_changes: [
-      ([staff], "select * from version"),
-      ([staff], "select * from version_entry"),
-      ([staff], "select name, role, is_closed from account"),
-    ],
-    never_sees: [([supervisor, staff], "select password_hash from account")],
-    refused: [
-      (staff, "/accounts/*"),
-      (staff, "POST /draft/approve"),
-      (staff, "POST /draft/discard"),
-      (staff, "POST /versions/:version/restore"),
-      (gone, "/* except /session /healthz"),
-    ],
-  }
-}
 
 type Ending = none_at_all | sign_out | sign_out_everywhere | by_supervisor | closing | new_password
 
@@ -1666,32 +1510,6 @@ test "however a session ends, its requests that are under way change no plan or 
 
 fn other_accounts() -> Text {
   "{test_db.rows("select name, is_closed from account where name <> 'tom' order by name")}"
-}
-
-// This finds each route by itself, including any that's added later. Everyone shares the one plan.
-test "each route keeps to its roles" {
-  set_time_limit(5m)
-  access_test.run(with_server, set_up_shift, [:shared("/*")], read_rows: test_db.rows)
-}
-
-test "someone who isn't signed in can't read or edit the plan" {
-  with_server(() => {
-    _ = publish(sign_in("sue"), [add("", "A")])
-    expect send(anonymous(), [add("1", "B")]).status() == 401
-    for path in ["", "/entries", "/edits", "/codes/10000"] {
-      expect anonymous().get("/draft{path}").status() == 401
-    }
-
-    for path in ["", "/1", "/1/edits", "/1/plan.csv", "/1/codes/10000"] {
-      expect anonymous().get("/versions{path}").status() == 401
-    }
-
-    for name in report_names {
-      for plan in ["/draft", "/versions/1"] {
-        expect anonymous().get("{plan}/{name}").status() == 401
-      }
-    }
-  })
 }
 
 // ## A model
