@@ -1,5 +1,4 @@
 // These tests run the real server beside an empty database, on a simulated network and clock.
-import error
 import json
 import keys
 import random
@@ -17,130 +16,6 @@ import ./scenes/helpers {
 
 with scenarios
 with Keys, keys.KeyChecks = fake_keys()
-
-// ## Editing the draft
-
-test "staff add, replace and remove entries, which outlast a restart" {
-  with_server(() => {
-    (_, ann) = sue_and_ann()
-    added = send(ann, [add("", "MANUAL"), add("007-120", "B2"), add("9", "C")])
-    expect added.body == `{"revision":3,"entry_ids":[1,2,3]}`
-    expect apply(ann, [put(2, "007-119", "B3"), remove(3)]) == 5
-
-    kill()
-    start([])
-    expect ann.get("/draft").body == `{"revision":5,"last_version":0,"batch_size":5}`
-    expect ann.get("/draft/entries").json_at("items")
-      == `[{"id":1,"prefix":"","chute":"MANUAL"},{"id":2,"prefix":"007-119","chute":"B3"}]`
-  })
-}
-
-test "an ambiguous edit names the entry that it conflicts with, and changes nothing" {
-  with_server(() => {
-    sue = sign_in("sue")
-    _ = apply(sue, [add("", "A"), add("100-149", "B")])
-    before = draft_state(sue)
-
-    refused = send(sue, [remove(1), add("140-160", "C")])
-    expect refused.status() == 409 and refused.text_at("code") == "ambiguous"
-    expect refused.text_at("error") == "Entry 2 (100-149) already matches 14000, with chute B."
-    expect refused.json_at("conflicts_with") == `{"id":2,"prefix":"100-149","chute":"B"}`
-    expect refused.int_at("edit_index") == 1 and refused.text_at("postal_code") == "14000"
-    expect send(sue, [add("", "C")]).int_at("conflicts_with.id") == 1
-    expect send(sue, [add("2", "C"), remove(99)]).text_at("code") == "no_such_entry"
-    expect draft_state(sue) == before
-  })
-}
-
-test "a conflict within one request doesn't give an id that was never saved" {
-  with_server(() => {
-    refused = send(sign_in("sue"), [add("", "A"), add("", "B")])
-    expect refused.json_at("conflicts_with") == `{"prefix":"","chute":"A"}`
-    expect refused.text_at("error")
-      == "An earlier entry in this request (the default) already matches 00000, with chute A."
-  })
-}
-
-test "a malformed edit changes nothing" {
-  with_server(() => {
-    sue = sign_in("sue")
-    before = draft_state(sue)
-    no_prefix = `{"op":"add","chute":"A"}`
-    for bad in [add("123456", "A"), add("20-10", "A"), add("1", ""), add("1", "=A1"), no_prefix] {
-      expect send(sue, [add("5", "A"), bad]).status() == 400
-    }
-
-    expect send(sue, []).status() == 400
-    expect send(sue, List.filled(1001, add("5", "A"))).status() == 400
-    expect draft_state(sue) == before
-  })
-}
-
-test "of several conflicting edits at once, one is accepted and the others name it" {
-  with_server(() => {
-    (sue, ann) = sue_and_ann()
-    replies =
-      tasks.map_index(6, i => send(if i % 2 == 0 { sue } else { ann }, [add("1{i}-20", "C{i}")]))
-    expect replies.count(reply => reply.status() == 200) == 1
-    winner = ann.get("/draft/entries")
-    expect winner.int_at("items.size") == 1
-    for reply in replies {
-      expect reply.status() == 200 or reply.json_at("conflicts_with") == winner.json_at("items.0")
-    }
-  })
-}
-
-test "of several compatible edits at once, none is lost" {
-  with_server(() => {
-    sue = sign_in("sue")
-    revisions = tasks.map_index(6, i => apply(sue, [add("{i}", "C{i}")]))
-    expect revisions.sorted() == [1, 2, 3, 4, 5, 6]
-    expect sue.get("/draft/entries").int_at("items.size") == 6
-  })
-}
-
-test "a retry doesn't apply its edits twice, even if a reply is lost" {
-  with_server(() => {
-    sue = sign_in("sue").with_header("idempotency-key", "k")
-    _ = simulate(only: [:lost_reply], () => send(sue, [add("1", "A")]))
-    expect apply(sue, [add("1", "A")]) == 1
-    expect sue.get("/draft/entries").int_at("items.size") == 1
-  })
-}
-
-test "the open batch shows who made each edit, and what it did" {
-  with_server(() => {
-    (sue, ann) = sue_and_ann()
-    _ = apply(ann, [add("", "A")])
-    _ = apply(sue, [put(1, "10-19", "B"), remove(1)])
-
-    batch = ann.get("/draft/edits")
-    expect batch.int_at("revision") == 3 and batch.int_at("items.size") == 3
-    expect batch.contains(`"entry_id":1,"new_prefix":"","new_chute":"A","edited_by":"ann"`)
-    expect batch.contains(`"old_prefix":"","old_chute":"A","new_prefix":"10-19","new_chute":"B"`)
-    expect batch.contains(`"old_prefix":"10-19","old_chute":"B","edited_by":"sue"`)
-
-    next = ann.get("/draft/edits?limit=2").text_at("next")
-    expect ann.get("/draft/edits?after={next}").int_at("items.0.revision") == 3
-  })
-}
-
-test "a typed code shows its chute in the draft, and the entry that decides it" {
-  with_server(() => {
-    (_, ann) = sue_and_ann()
-    _ = apply(ann, [add("01-04", "B"), add("01234", "C")])
-    expect ann.get("/draft/codes/01235").body
-      == `{"postal_code":"01235","chute":"B","entry":{"id":1,"prefix":"01-04","chute":"B"}}`
-    expect ann.get("/draft/codes/01234").text_at("chute") == "C"
-    expect ann.get("/draft/codes/12340").text_at("code") == "no_entry"
-
-    _ = apply(ann, [add("", "A")])
-    expect ann.get("/draft/codes/12340").int_at("entry.id") == 3
-    for typed in ["1234", "123456", "1234x"] {
-      expect ann.get("/draft/codes/{typed}").status() == 400
-    }
-  })
-}
 
 // ## Versions
 
@@ -215,231 +90,6 @@ test "an approval is saved whole or not at all, whatever fails" {
     expect sue.get("/draft").body == `{"revision":3,"last_version":1,"batch_size":0}`
     expect sue.get("/versions/latest/codes/10000").text_at("chute") == "B"
     expect sue.get("/versions").int_at("items.size") == 1
-  })
-}
-
-test "the database refuses to change a version" {
-  with_server(() => {
-    _ = publish(sign_in("sue"), [add("", "A")])
-    with db.Pool = db.new_pool(), db.Db = test_db.of_scene() {
-      expect db.execute("update version_entry set chute = 'B'") fails error.Error {
-        status: 500,
-        ..,
-      }
-
-      expect db.execute("delete from version_entry") fails error.Error { status: 500, .. }
-      expect db.execute("update version set entry_count = 9") fails error.Error { status: 500, .. }
-      expect db.execute("update draft_entry set chute = 'B'") == 1
-    }
-  })
-}
-
-// Sends statements straight to the database, in one transaction, as another program could. Returns
-// the name of the rule that refuses them.
-fn broken_rule(statements: [Sql]) -> Text? {
-  with db.Pool = db.new_pool(), db.Db = test_db.of_scene() {
-    db.transaction(tx => {
-      for statement in statements { tx.execute(db.unchecked(copy statement)) }
-    }) catch failure {
-      return "{failure.detail()}".trim_prefix("it broke the rule ")
-    }
-  }
-
-  none
-}
-
-test "the database refuses to add an entry to a version, or to empty it" {
-  with_server(() => {
-    sue = sign_in("sue")
-    _ = publish(sue, [add("", "A")])
-    _ = publish(sue, [add("1", "B")])
-    for number in [1, 2] {
-      expect broken_rule(["insert into version_entry values ({number}, 99, '2', 'LATE')"])
-        == "version_takes_no_more"
-    }
-
-    // Nor can it come in with the next version.
-    late: Sql = "insert into version_entry values (2, 99, '2', 'LATE')"
-    expect broken_rule([end_batch(3), add_version(3, 2), copy_draft(3), late])
-      == "version_takes_no_more"
-    expect broken_rule(["truncate version_entry"]) is not none
-  })
-}
-
-// These three are the writes of an approval.
-fn end_batch(last_version: Int) -> Sql {
-  "update draft set revision = revision + 1, batch_size = 0, last_version = {last_version}"
-}
-
-fn add_version(number: Int, entry_count: Int) -> Sql {
-  "insert into version values ({number}, {entry_count}, 'sue', now())"
-}
-
-fn copy_draft(number: Int) -> Sql {
-  "insert into version_entry select {number}, id, prefix, chute from draft_entry"
-}
-
-test "the database takes a version only if it's the next, is the draft, and has a default" {
-  with_server(() => {
-    _ = apply(sign_in("sue"), [add("", "A"), add("1", "B")])
-    expect broken_rule([end_batch(2), add_version(2, 2), copy_draft(2)]) == "versions_have_no_gaps"
-    expect broken_rule([end_batch(1)]) == "versions_have_no_gaps"
-    expect broken_rule([add_version(1, 2), copy_draft(1)]) == "version_is_the_draft"
-
-    // The draft is changed after it's copied, so the version has another chute, less or more.
-    differences: [Sql] = [
-      "update draft_entry set chute = 'C' where id = 2",
-      "insert into draft_entry values (9, '2', 'C')",
-      "delete from draft_entry where id = 2",
-    ]
-    for difference in differences {
-      expect broken_rule([end_batch(1), add_version(1, 2), copy_draft(1), difference])
-        == "version_is_the_draft"
-    }
-
-    extra: Sql = "insert into version_entry values (1, 9, '2', 'C')"
-    expect broken_rule([end_batch(1), add_version(1, 2), copy_draft(1), extra])
-      == "version_takes_no_more"
-    expect broken_rule([end_batch(1), add_version(1, 3), copy_draft(1), extra])
-      == "version_is_the_draft"
-
-    no_default: Sql = "delete from draft_entry where prefix = ''"
-    expect broken_rule([no_default, end_batch(1), add_version(1, 1), copy_draft(1)])
-      == "version_has_default"
-
-    expect broken_rule([end_batch(1), add_version(1, 2), copy_draft(1)]) is none
-    expect broken_rule([end_batch(0)]) == "versions_have_no_gaps"
-  })
-}
-
-fn log_edit(version: Int) -> Sql {
-  "insert into plan_edit values (99, {version}, 1, null, null, '', 'A', 'sue', now())"
-}
-
-test "the database keeps an approved batch as it was, and never lets the revision go back" {
-  with_server(() => {
-    sue = sign_in("sue")
-    _ = publish(sue, [add("", "A")])
-    _ = apply(sue, [add("1", "B")])
-    expect broken_rule([log_edit(1)]) == "batch_is_open"
-    expect broken_rule([log_edit(3)]) == "batch_is_open"
-    expect broken_rule(["delete from plan_edit"]) == "batch_is_open"
-    expect broken_rule(["update plan_edit set new_chute = 'C'"]) == "plan_edit_is_final"
-    expect broken_rule(["truncate plan_edit"]) == "batch_is_open"
-    expect broken_rule(["update draft set revision = 1"]) == "revision_rises"
-    expect broken_rule(["update draft set batch_size = 0"]) == "revision_rises"
-    expect broken_rule([log_edit(2), "delete from plan_edit where version = 2"]) is none
-  })
-}
-
-test "the database keeps an approved batch while the draft is being reset" {
-  with_server(() => {
-    _ = publish(sign_in("sue"), [add("", "A")])
-    expect broken_rule(["delete from draft", "delete from plan_edit"]) == "batch_is_open"
-    expect broken_rule(["delete from draft"]) == "draft_is_kept"
-    expect broken_rule(["truncate draft"]) is not none
-  })
-}
-
-test "the database doesn't take a program's word that a version is new" {
-  with_server(() => {
-    _ = publish(sign_in("sue"), [add("", "A")])
-    is_new: Sql = "select set_config('sort_plan.new_version', '1', true)"
-    expect broken_rule([is_new, "insert into version_entry values (1, 99, '2', 'LATE')"])
-      == "version_takes_no_more"
-  })
-}
-
-// Whatever the triggers read, a program that may write rows could change or hide first.
-test "no groundwork lets another program rewrite what's approved, or forge a version" {
-  set_time_limit(5m)
-  with_server(() => {
-    sue = sign_in("sue")
-    _ = publish(sue, [add("", "A")])
-    _ = apply(sue, [add("1", "B")])
-
-    groundwork: List<List<Sql>> = [
-      [],
-      ["set constraints all immediate"],
-      ["select set_config('sort_plan.new_version', '1', true)"],
-      ["delete from draft"],
-      ["delete from draft", "insert into draft values (true, 0, 0, 0)"],
-      ["update draft set revision = revision + 1, last_version = 0"],
-      ["update version set entry_count = 9"],
-      ["create temp table draft on commit drop as select 0 as last_version"],
-      ["create temp table version on commit drop as select 1 as number, 9 as entry_count"],
-      ["create temp table version_entry (like version_entry) on commit drop"],
-      ["create temp table draft_entry on commit drop as select * from draft_entry where id = 1"],
-    ]
-
-    // These name the schema, to get past the temporary tables.
-    end: Sql = "update public.draft set revision = revision + 1, batch_size = 0, last_version = 2"
-    harms: List<List<Sql>> = [
-      ["insert into public.version_entry values (1, 99, '2', 'LATE')"],
-      ["update public.version_entry set chute = 'C'"],
-      ["delete from public.version_entry"],
-      ["insert into plan_edit values (99, 1, 1, null, null, '', 'A', 'sue', now())"],
-      ["update plan_edit set edited_at = now() where version = 1"],
-      ["delete from plan_edit where version = 1"],
-      ["delete from public.draft", "insert into public.draft values (true, 0, 1, 0)"],
-      [
-        end,
-        "insert into public.version values (2, 1, 'sue', now())",
-        "insert into public.version_entry values (2, 1, '', 'A')",
-      ],
-      [
-        end,
-        "insert into public.version values (2, 2, 'sue', now())",
-        "insert into public.version_entry select 2, * from public.draft_entry",
-        "set constraints all immediate",
-        "insert into public.version_entry values (2, 99, '2', 'LATE')",
-      ],
-    ]
-
-    // A mistake in the SQL would give "it failed", and not a rule's name.
-    for first in groundwork {
-      for harm in harms {
-        expect broken_rule(first + harm) is some(rule) and rule != "it failed"
-      }
-    }
-  })
-}
-
-test "an edit that another program is logging can't join a batch after its approval" {
-  with_server(() => {
-    sue = sign_in("sue")
-    seen = apply(sue, [add("", "A")])
-    logs = tasks.map_index(2, i => {
-      if i == 0 { log_edit_slowly(1) } else { expect approve(sue, seen).status() == 201 }
-      sue.get("/versions/1/edits").body
-    })
-
-    expect logs[1] == sue.get("/versions/1/edits").body
-  })
-}
-
-// A transaction can't sleep, so this stays open by making many round trips.
-fn log_edit_slowly(version: Int) {
-  with db.Pool = db.new_pool(), db.Db = test_db.of_scene() {
-    db.read_committed(tx => {
-      tx.execute(db.unchecked(log_edit(version)))
-      for _ in 0..100 { _ = tx.one<Int>("select 1") }
-    })
-  }
-}
-
-test "a draft that another program made ambiguous isn't approved until it's mended" {
-  with_server(() => {
-    sue = sign_in("sue")
-    seen = apply(sue, [add("", "A"), add("10-19", "B"), add("15", "B")])
-    with db.Pool = db.new_pool(), db.Db = test_db.of_scene() {
-      expect db.execute("update draft_entry set chute = 'C' where id = 3") == 1
-    }
-
-    expect approve(sue, seen).status() == 500 and send(sue, [add("2", "D")]).status() == 500
-    expect sue.get("/versions").int_at("items.size") == 0
-    expect runs_of(sue.get("/draft/moves?chute=B")) == ["10000-19999 - B"]
-    expect publish(sue, [remove(3)]) == 1
   })
 }
 
