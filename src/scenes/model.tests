@@ -1,20 +1,17 @@
-// These tests run the real server beside an empty database, on a simulated network and clock.
+// Long runs of edits, approvals, discards, restores and restarts go through the routes, and through
+// a model that follows the spec's words and uses none of the server's code. It lists each entry's
+// prefixes as text. With so few prefixes and chutes, entries often overlap.
 import json
 import keys
 import random
 import server/scenarios { TestClient, kill, start }
-import ./scenes/helpers {
+import ./helpers {
   add, approve, chutes_of, conflict_code, discard, expect_moves, fake_keys, ids_of, put, remove,
   restore, send, sue_and_ann, unconfirmed, with_server,
 }
 
 with scenarios
 with Keys, keys.KeyChecks = fake_keys()
-
-// ## A model
-// Long runs of edits, approvals, discards, restores and restarts go through the routes, and through
-// a model that follows the spec's words and uses none of the server's code. It lists each entry's
-// prefixes as text. With so few prefixes and chutes, entries often overlap.
 
 // Each row has how it's written, and the prefixes that that means.
 const shapes: List<(Text, List<Text>)> = [
