@@ -4,10 +4,10 @@ import json { Json }
 import server/account
 import server/db { Page }
 import server/http { Request, Response, SignedIn }
-import server/owned
 import server/session
 import server/verbs { Verbs }
 import ./accounts { Account, Name, Role, Supervisor }
+import ./request_limits { Paging }
 import ./sessions
 
 pub fn add_routes(edit router: http.Router<Text>) {
@@ -20,7 +20,7 @@ pub fn add_routes(edit router: http.Router<Text>) {
   })
 }
 
-fn list(supervisor: Supervisor, paging: owned.Wanted<1000>) -> Page<Account> {
+fn list(supervisor: Supervisor, paging: Paging) -> Page<Account> {
   accounts.list(supervisor, paging.page())
 }
 

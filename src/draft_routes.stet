@@ -2,7 +2,6 @@
 import json { Json }
 import server/db { Tx }
 import server/http { SignedIn }
-import server/owned
 import server/verbs { Verbs }
 import ./batches { LoggedEdit }
 import ./draft { Edit, Head }
@@ -10,9 +9,7 @@ import ./draft_store
 import ./pages { Listing, PlanPage }
 import ./plan { NumberedEntry }
 import ./refusals
-
-// A request that loads a whole plan, at its largest, needs more than the usual limits.
-pub const whole_plan = http.Options { max_body: 262_144, cpu: 5s }
+import ./request_limits { Paging, whole_plan }
 
 pub fn add_routes(edit router: http.Router<Text>) {
   router.query("GET /draft", show)
@@ -20,8 +17,6 @@ pub fn add_routes(edit router: http.Router<Text>) {
   router.query("GET /draft/edits", show_batch)
   router.with(whole_plan, group => group.change("POST /draft/edits", apply_edits))
 }
-
-pub type Paging = owned.Wanted<1000>
 
 fn show(_: SignedIn<Text>, edit tx: Tx) -> Head { draft_store.head(edit tx) }
 

@@ -4,14 +4,14 @@ import json { Json }
 import server/db { Tx }
 import server/http { SignedIn }
 import server/verbs { Verbs }
-import ./draft_routes
 import ./draft_store
 import ./plan { Chute, NumberedEntry, Plan, chute_of, decides, deciding_id }
 import ./postal
+import ./request_limits { whole_plan }
 import ./versions
 
 pub fn add_routes(edit router: http.Router<Text>) {
-  router.with(draft_routes.whole_plan, group => {
+  router.with(whole_plan, group => {
     group.query("GET /draft/codes/:code", look_up_in_draft)
     group.query("GET /versions/:version/codes/:code", look_up_in_version)
   })

@@ -5,17 +5,17 @@ import server/db { Tx }
 import server/http { SignedIn }
 import server/verbs { Verbs }
 import ./chutes { Tally }
-import ./draft_routes { Paging }
 import ./draft_store
 import ./idle
 import ./moves { Run }
 import ./pages { Listing, PlanId, PlanPage }
 import ./plan { Chute, NumberedEntry, Plan }
 import ./postal { code_text }
+import ./request_limits { Paging, whole_plan }
 import ./versions
 
 pub fn add_routes(edit router: http.Router<Text>) {
-  router.with(draft_routes.whole_plan, group => {
+  router.with(whole_plan, group => {
     group.query("GET /draft/moves", moves_in_draft)
     group.query("GET /versions/:version/moves", moves_in_version)
     group.query("GET /draft/chutes", chutes_in_draft)

@@ -8,11 +8,11 @@ import server/verbs { Verbs }
 import ./accounts { Supervisor }
 import ./batches { LoggedEdit }
 import ./draft { Draft, Head }
-import ./draft_routes { Paging }
 import ./draft_store
 import ./pages { PlanPage }
 import ./postal
 import ./refusals
+import ./request_limits { Paging, whole_plan }
 import ./sorter_file
 import ./versions { Version }
 
@@ -20,7 +20,7 @@ pub fn add_routes(edit router: http.Router<Text>) {
   router.read("GET /versions", list)
   router.query("GET /versions/:version", show)
   router.query("GET /versions/:version/edits", show_batch)
-  router.with(draft_routes.whole_plan, group => {
+  router.with(whole_plan, group => {
     group.change("POST /draft/approve", approve)
     group.change("POST /draft/discard", discard)
     group.change("POST /versions/:version/restore", restore)
