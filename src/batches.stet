@@ -44,11 +44,19 @@ pub fn record(edit tx: Tx, editor: SignedIn<Text>, version: Int, changes: [Chang
   _ = tx.insert_all(Edits.rows(), logged)
 }
 
-// `plan` is what the batch has made, which is that version or, while it's open, the draft.
-pub fn list(edit tx: Tx, version: Int, plan: PlanId, wanted: PageRequest) -> PlanPage<LoggedEdit> {
-  listing = Listing { name: "edits", plan }
+// The open batch is listed as part of the draft, at this head's revision.
+pub fn list_open(edit tx: Tx, head: Head, wanted: PageRequest) -> PlanPage<LoggedEdit> {
+  list(edit tx, head.next_version(), PlanId.of_draft(head.revision), wanted)
+}
+
+pub fn list_approved(edit tx: Tx, version: Int, wanted: PageRequest) -> PlanPage<LoggedEdit> {
+  list(edit tx, version, PlanId.of_version(version), wanted)
+}
+
+fn list(edit tx: Tx, batch: Int, plan_id: PlanId, wanted: PageRequest) -> PlanPage<LoggedEdit> {
+  listing = Listing { name: "edits", plan_id }
   listing.page(wanted, by_revision => {
-    tx.page<LoggedEdit>(Edits.rows().where("version = {version}"), "revision", by_revision)
+    tx.page<LoggedEdit>(Edits.rows().where("version = {batch}"), "revision", by_revision)
   })
 }
 

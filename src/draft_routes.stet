@@ -6,7 +6,7 @@ import server/verbs { Verbs }
 import ./batches { LoggedEdit }
 import ./draft { Edit, Head }
 import ./draft_store
-import ./pages { Listing, PlanPage }
+import ./pages { Listing, PlanId, PlanPage }
 import ./plan { NumberedEntry }
 import ./refusals
 import ./request_limits { Paging, whole_plan }
@@ -21,14 +21,15 @@ pub fn add_routes(edit router: http.Router<Text>) {
 fn show(_: SignedIn<Text>, edit tx: Tx) -> Head { draft_store.head(edit tx) }
 
 fn list_entries(_: SignedIn<Text>, edit tx: Tx, paging: Paging) -> PlanPage<NumberedEntry> {
-  listing = Listing { name: "entries", plan: :revision(draft_store.head(edit tx).revision) }
+  plan_id = PlanId.of_draft(draft_store.head(edit tx).revision)
+  listing = Listing { name: "entries", plan_id }
   listing.page(paging.page(), wanted => tx.page<NumberedEntry>(draft_store.entries(), "id", wanted))
 }
 
 // The revision is read along with the edits, so approving it approves just those.
 fn show_batch(_: SignedIn<Text>, edit tx: Tx, paging: Paging) -> PlanPage<LoggedEdit> {
   head = draft_store.head(edit tx)
-  batches.list(edit tx, head.next_version(), :revision(head.revision), paging.page())
+  batches.list_open(edit tx, head, paging.page())
 }
 
 type EditList = List<Edit> where 1 <= it.size <= 1000, "must have 1 to 1000 edits"

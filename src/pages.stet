@@ -2,30 +2,38 @@
 // that its page came from, so a list's pages never mix two plans.
 import crc
 import error
+import format { Flat }
 import json { Json }
 import server/db { Page, PageRequest }
 
-// A revision of the draft never comes back, and a version never changes.
-pub type PlanId = revision(Int) | version(Int)
+// Names one plan for good, since a revision of the draft never comes back, and a version never
+// changes. It isn't a variant, because a page has to show it as a plain `revision` or `version`.
+pub type PlanId { revision: Int? = none, version: Int? = none }
+  where (revision is none) != (version is none)
+
+pub PlanId is Json
+
+pub fn PlanId.of_draft(revision: Int) -> PlanId { PlanId { revision } }
+pub fn PlanId.of_version(version: Int) -> PlanId { PlanId { version } }
 
 // One list of one plan. `base` is the version that the plan is compared with, if any.
-pub data Listing { name: Text, plan: PlanId, base: Int? = none }
+pub data Listing { name: Text, plan_id: PlanId, base: Int? = none }
 
-// It has either a revision or a version.
-pub data PlanPage<T> { revision: Int?, version: Int?, items: List<T>, next: Text? }
+pub data PlanPage<T> { plan_id: Flat<PlanId>, items: List<T>, next: Text? }
 pub PlanPage<T: Json> is Json
 
 // ## Cursors
 // A cursor is "SOURCE.POSITION.CHECKSUM". The checksum covers the list's name too, so one that's
 // been altered or is from another list is refused.
 
-fn Listing.source(self) -> Text {
-  plan = match @plan {
-    :revision(number) => "r{number}"
-    :version(number) => "v{number}"
-  }
+fn PlanId.label(self) -> Text {
+  if @revision is some(number) { return "r{number}" }
+  number = @version else panic("a plan that isn't the draft is a version")
+  "v{number}"
+}
 
-  if @base is some(number) { "{plan}-v{number}" } else { plan }
+fn Listing.source(self) -> Text {
+  if @base is some(number) { "{@plan_id.label()}-v{number}" } else { @plan_id.label() }
 }
 
 fn Listing.with_checksum(self, body: Str) -> Text { "{body}.{crc.crc32(0, "{@name}:{body}")}" }
@@ -60,12 +68,7 @@ pub fn Listing.page<T: Owned>(
 ) -> PlanPage<T> {
   after: Text? = if wanted.after is some(cursor) { @position(cursor) } else { none }
   Page { items, next } = read(PageRequest { after, limit: wanted.limit })
-  PlanPage {
-    revision: if @plan is :revision(number) { number } else { none },
-    version: if @plan is :version(number) { number } else { none },
-    items,
-    next: next.map(position => @cursor(position)),
-  }
+  PlanPage { plan_id: Flat(@plan_id), items, next: next.map(position => @cursor(position)) }
 }
 
 // Pages a list that's worked out in memory. `items` are in the rising order of their keys.

@@ -3,15 +3,16 @@ fn status_of(listing: Listing, cursor: Str) -> Int {
   200
 }
 
-test "a cursor gives its position back" (plan: PlanId, base: Int?, position: Text) {
-  listing = Listing { name: "moves", plan, base }
+test "a cursor gives its position back" (plan_id: PlanId, base: Int?, position: Text) {
+  listing = Listing { name: "moves", plan_id, base }
   expect listing.position(listing.cursor(position)) == position
 }
 
 test "no two plans or bases share a cursor, even if their numbers or their digits are the same" {
-  plans = [PlanId.revision(1), PlanId.version(1), PlanId.version(11)]
+  plan_ids = [PlanId.of_draft(1), PlanId.of_version(1), PlanId.of_version(11)]
   bases: List<Int?> = [none, 1, 11]
-  listings = plans.flat_map(plan => bases.map(base => Listing { name: "moves", plan, base }))
+  listings =
+    plan_ids.flat_map(plan_id => bases.map(base => Listing { name: "moves", plan_id, base }))
   for given in listings {
     cursor = given.cursor("7")
     for asked in listings {
@@ -22,7 +23,7 @@ test "no two plans or bases share a cursor, even if their numbers or their digit
 }
 
 test "a cursor with any one character changed is malformed, and not just out of date" {
-  listing = Listing { name: "moves", plan: :version(2), base: 1 }
+  listing = Listing { name: "moves", plan_id: PlanId.of_version(2), base: 1 }
   cursor = listing.cursor("10099")
   for at in 0..cursor.size {
     for other in "0123456789rv-.".chars {

@@ -1,5 +1,6 @@
 // Anyone who's signed in sees what the draft or a version does to parcels. Each page is worked out
 // in one query's transaction, which sees the database as it was at one moment.
+import format { Flat }
 import json { Json }
 import server/db { Tx }
 import server/http { SignedIn }
@@ -27,13 +28,13 @@ pub fn add_routes(edit router: http.Router<Text>) {
 
 // The plan that a report is about. `previous` is the number of the version before it, or 0 if
 // there's none.
-data Subject { entries: Plan, id: PlanId, previous: Int }
+data Subject { entries: Plan, plan_id: PlanId, previous: Int }
 
 fn read_draft(edit tx: Tx) -> Subject {
   head = draft_store.head(edit tx)
   Subject {
     entries: draft_store.read_plan(edit tx),
-    id: :revision(head.revision),
+    plan_id: PlanId.of_draft(head.revision),
     previous: head.last_version,
   }
 }
@@ -42,7 +43,7 @@ fn read_version(edit tx: Tx, name: Str) -> Subject {
   number = versions.find(edit tx, name).number
   Subject {
     entries: versions.read_plan(edit tx, number),
-    id: :version(number),
+    plan_id: PlanId.of_version(number),
     previous: number - 1,
   }
 }
@@ -57,6 +58,14 @@ fn Subject.read_base(self, edit tx: Tx, wanted: Since) -> (Int?, Plan) {
   if number == 0 { (none, Plan()) } else { (number, versions.read_plan(edit tx, number)) }
 }
 
+// How a page of moves or of chutes begins. `since` is the base's number, or null if there's none.
+data Heading { plan_id: Flat<PlanId>, since: Int? }
+Heading is Json { writes_null = true }
+
+fn heading_of(listing: Listing) -> Flat<Heading> {
+  Flat(Heading { plan_id: Flat(listing.plan_id), since: listing.base })
+}
+
 // ## Moves
 
 data Filter { chute: Chute? }
@@ -69,15 +78,7 @@ fn show_run(run: Run) -> ShownRun {
   ShownRun { first: code_text(run.first), last: code_text(run.last), from: run.from, to: run.to }
 }
 
-// `since` is `some(none)` if there's no base, so that it's null and isn't left out.
-data MovesPage is Json {
-  revision: Int?,
-  version: Int?,
-  since: Int??,
-  moved: Int,
-  items: List<ShownRun>,
-  next: Text?,
-}
+data MovesPage is Json { heading: Flat<Heading>, moved: Int, items: List<ShownRun>, next: Text? }
 
 fn moves_page(
   edit tx: Tx,
@@ -94,12 +95,10 @@ fn moves_page(
 
   (number, base) = subject.read_base(edit tx, since)
   runs = moves.between(base, subject.entries, filter.chute)
-  listing = Listing { name: "moves", plan: subject.id, base: number }
+  listing = Listing { name: "moves", plan_id: subject.plan_id, base: number }
   page = listing.page_of(runs, paging.page(), run => Int(run.last), key => key.to_int())
   MovesPage {
-    revision: page.revision,
-    version: page.version,
-    since: some(number),
+    heading: heading_of(listing),
     moved: moves.count(runs),
     items: page.items.map(show_run),
     next: page.next,
@@ -131,26 +130,14 @@ fn moves_in_version(
 
 // ## Chutes
 
-data ChutesPage is Json {
-  revision: Int?,
-  version: Int?,
-  since: Int??,
-  items: List<Tally>,
-  next: Text?,
-}
+data ChutesPage is Json { heading: Flat<Heading>, items: List<Tally>, next: Text? }
 
 fn chutes_page(edit tx: Tx, subject: Subject, since: Since, paging: Paging) -> ChutesPage {
   (number, base) = subject.read_base(edit tx, since)
   tallies = chutes.compare(base, subject.entries)
-  listing = Listing { name: "chutes", plan: subject.id, base: number }
+  listing = Listing { name: "chutes", plan_id: subject.plan_id, base: number }
   page = listing.page_of(tallies, paging.page(), tally => tally.chute, key => Chute.of(key))
-  ChutesPage {
-    revision: page.revision,
-    version: page.version,
-    since: some(number),
-    items: page.items,
-    next: page.next,
-  }
+  ChutesPage { heading: heading_of(listing), items: page.items, next: page.next }
 }
 
 fn chutes_in_draft(_: SignedIn<Text>, edit tx: Tx, since: Since, paging: Paging) -> ChutesPage {
@@ -174,7 +161,7 @@ fn chutes_in_version(
 type IdlePage = PlanPage<NumberedEntry>
 
 fn idle_page(subject: Subject, paging: Paging) -> IdlePage {
-  listing = Listing { name: "idle", plan: subject.id }
+  listing = Listing { name: "idle", plan_id: subject.plan_id }
   listing.page_of(idle.entries(subject.entries), paging.page(), row => row.id, key => key.to_int())
 }
 

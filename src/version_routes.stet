@@ -131,7 +131,7 @@ fn show_batch(
   paging: Paging,
 ) -> PlanPage<LoggedEdit> {
   number = versions.find(edit tx, version).number
-  batches.list(edit tx, number, :version(number), paging.page())
+  batches.list_approved(edit tx, number, paging.page())
 }
 
 fn download(_: SignedIn<Text>, edit tx: Tx, version: Str) -> http.Response {
