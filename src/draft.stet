@@ -19,6 +19,11 @@ pub data Head is Json, Row {
 
 pub fn Head.next_version(self) -> Size { @last_version + 1 }
 
+// The version that the draft started from, or none before the first approval.
+pub fn Head.base(self) -> Int? {
+  if @last_version == 0 { none } else { @last_version }
+}
+
 pub data Draft { head: Head = Head {}, entries: Plan = Plan() }
 
 // An entry's id is the revision that added it, so no id is ever used twice.

@@ -26,25 +26,24 @@ pub fn add_routes(edit router: http.Router<Text>) {
   })
 }
 
-// The plan that a report is about. `previous` is the number of the version before it, or 0 if
-// there's none.
-data Subject { entries: Plan, plan_id: PlanId, previous: Int }
+// The plan that a report is about, and the version that it's compared with unless `since` is given.
+data Subject { entries: Plan, plan_id: PlanId, base: Int? }
 
 fn read_draft(edit tx: Tx) -> Subject {
   head = draft_store.head(edit tx)
   Subject {
     entries: draft_store.read_plan(edit tx),
     plan_id: PlanId.of_draft(head.revision),
-    previous: head.last_version,
+    base: head.base(),
   }
 }
 
 fn read_version(edit tx: Tx, name: Str) -> Subject {
-  number = versions.find(edit tx, name).number
+  version = versions.find(edit tx, name)
   Subject {
-    entries: versions.read_plan(edit tx, number),
-    plan_id: PlanId.of_version(number),
-    previous: number - 1,
+    entries: versions.read_plan(edit tx, version.number),
+    plan_id: PlanId.of_version(version.number),
+    base: version.base(),
   }
 }
 
@@ -52,10 +51,15 @@ fn read_version(edit tx: Tx, name: Str) -> Subject {
 data Since { since: Text? }
 Since is http.Query { null_is_none = false }
 
-// Returns the number and the plan of the version to compare with.
-fn Subject.read_base(self, edit tx: Tx, wanted: Since) -> (Int?, Plan) {
-  number = if wanted.since is some(name) { versions.find(edit tx, name).number } else { @previous }
-  if number == 0 { (none, Plan()) } else { (number, versions.read_plan(edit tx, number)) }
+// The list called `name`, which compares this plan with the base that's wanted.
+fn Subject.comparison(self, edit tx: Tx, name: Str, wanted: Since) -> Listing {
+  base: Int? = if wanted.since is some(since) {
+    versions.find(edit tx, since).number
+  } else {
+    @base
+  }
+
+  Listing { name, plan_id: @plan_id, base }
 }
 
 // How a page of moves or of chutes begins. `since` is the base's number, or null if there's none.
@@ -89,13 +93,13 @@ fn moves_page(
 ) -> MovesPage {
   // Every page counts the codes of all the pages.
   claim if succeeds {
-    last Subject.read_base returned compared
-      and result.moved == moves.moved(compared.1, subject.entries, filter.chute)
+    last versions.read_base returned compared
+      and result.moved == moves.moved(compared, subject.entries, filter.chute)
   }
 
-  (number, base) = subject.read_base(edit tx, since)
+  listing = subject.comparison(edit tx, "moves", since)
+  base = versions.read_base(edit tx, listing.base)
   runs = moves.between(base, subject.entries, filter.chute)
-  listing = Listing { name: "moves", plan_id: subject.plan_id, base: number }
   page = listing.page_of(runs, paging.page(), run => Int(run.last), key => key.to_int())
   MovesPage {
     heading: heading_of(listing),
@@ -133,9 +137,9 @@ fn moves_in_version(
 data ChutesPage is Json { heading: Flat<Heading>, items: List<Tally>, next: Text? }
 
 fn chutes_page(edit tx: Tx, subject: Subject, since: Since, paging: Paging) -> ChutesPage {
-  (number, base) = subject.read_base(edit tx, since)
+  listing = subject.comparison(edit tx, "chutes", since)
+  base = versions.read_base(edit tx, listing.base)
   tallies = chutes.compare(base, subject.entries)
-  listing = Listing { name: "chutes", plan_id: subject.plan_id, base: number }
   page = listing.page_of(tallies, paging.page(), tally => tally.chute, key => Chute.of(key))
   ChutesPage { heading: heading_of(listing), items: page.items, next: page.next }
 }

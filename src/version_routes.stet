@@ -10,6 +10,7 @@ import ./batches { LoggedEdit }
 import ./draft { Draft, Head }
 import ./draft_store
 import ./pages { PlanPage }
+import ./plan { Plan }
 import ./postal
 import ./refusals
 import ./request_limits { Paging, whole_plan }
@@ -32,8 +33,25 @@ type CodeCount = Int where 0 <= it <= postal.code_count
 data Approval { revision: Int, moved: CodeCount? }
 Approval is Json { null_is_none = false }
 
-// Here and in `discard` and `restore`, the transaction is serializable, so the version that's read
-// before the lock is still the last.
+// This is read before the draft is locked. The transaction is serializable, so the version is still
+// the last by then.
+fn read_last_plan(edit tx: Tx) -> Plan {
+  // It's the last version's plan, or an empty one before the first approval.
+  claim if succeeds {
+    last draft_store.head returned head
+      and if head.last_version == 0 {
+        result.is_empty()
+      } else {
+        any versions.read_plan(_, number) returned stored {
+          number == head.last_version and identical(result, stored)
+        }
+      }
+  }
+
+  head = draft_store.head(edit tx)
+  versions.read_base(edit tx, head.base())
+}
+
 fn approve(supervisor: Supervisor, edit tx: Tx, seen: Approval) -> Created<Head> {
   // The supervisor approves the revision that they looked at, and a success means that it's saved.
   claim before Draft.approve(_, revision, _, _) { revision == seen.revision }
@@ -41,15 +59,10 @@ fn approve(supervisor: Supervisor, edit tx: Tx, seen: Approval) -> Created<Head>
 
   // The number is the supervisor's own, and it's checked against the last version.
   claim before Draft.approve(_, _, compared, expected) {
-    expected == seen.moved
-      and last draft_store.head returned head
-      and any versions.read_plan(_, number) returned stored {
-        number == head.last_version and identical(compared, stored)
-      }
+    expected == seen.moved and last read_last_plan returned stored and identical(compared, stored)
   }
 
-  last_version = draft_store.head(edit tx).last_version
-  base = versions.read_plan(edit tx, last_version)
+  base = read_last_plan(edit tx)
   (approved, saved) = draft_store.update(edit tx, whole => {
     whole.approve(seen.revision, base, seen.moved) catch reason {
       fail refusals.of_decision(reason)
@@ -65,14 +78,11 @@ data Seen is Json { revision: Int }
 fn discard(supervisor: Supervisor, edit tx: Tx, seen: Seen) -> Head {
   claim before Draft.discard(_, revision, restored) {
     revision == seen.revision
-      and last draft_store.head returned head
-      and any versions.read_plan(_, number) returned stored {
-        number == head.last_version and identical(restored, stored)
-      }
+      and last read_last_plan returned stored
+      and identical(restored, stored)
   }
 
-  last_version = draft_store.head(edit tx).last_version
-  approved = versions.read_plan(edit tx, last_version)
+  approved = read_last_plan(edit tx)
   (_, saved) = draft_store.update(edit tx, whole => {
     whole.discard(seen.revision, approved) catch reason { fail refusals.of_decision(reason) }
   })
@@ -87,10 +97,8 @@ fn restore(supervisor: Supervisor, edit tx: Tx, version: Str, seen: Approval) ->
   claim before Draft.restore(_, revision, _, _, compared, expected) {
     revision == seen.revision
       and expected == seen.moved
-      and last draft_store.head returned head
-      and any versions.read_plan(_, read) returned stored {
-        read == head.last_version and identical(compared, stored)
-      }
+      and last read_last_plan returned stored
+      and identical(compared, stored)
   }
 
   // The plan is that of the version that was asked for, and a success means that it's saved.
@@ -108,8 +116,7 @@ fn restore(supervisor: Supervisor, edit tx: Tx, version: Str, seen: Approval) ->
 
   number = versions.find(edit tx, version).number
   earlier = versions.read_plan(edit tx, number)
-  last_version = draft_store.head(edit tx).last_version
-  base = versions.read_plan(edit tx, last_version)
+  base = read_last_plan(edit tx)
   (approved, saved) = draft_store.update(edit tx, whole => {
     whole.restore(seen.revision, number, earlier, base, seen.moved) catch reason {
       fail refusals.of_decision(reason, restoring: number)

@@ -16,6 +16,11 @@ pub data Version is Json, Row {
   restored_from: Int?,
 }
 
+// The version before this one, or none if it's the first.
+pub fn Version.base(self) -> Int? {
+  if @number == 1 { none } else { @number - 1 }
+}
+
 type Versions {}
 Versions is tables.Shared { name = "version" }
 
@@ -69,4 +74,9 @@ pub fn list(wanted: PageRequest) -> Page<Version> {
 
 pub fn read_plan(edit tx: Tx, number: Int) -> Plan {
   plan.from_rows(tx.all<NumberedEntry>("select * from {Entries.rows()} where version = {number}"))
+}
+
+// With no version for a base, a plan is compared with an empty one.
+pub fn read_base(edit tx: Tx, base: Int?) -> Plan {
+  if base is some(number) { read_plan(edit tx, number) } else { Plan() }
 }
