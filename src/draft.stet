@@ -1,11 +1,8 @@
-// The draft, which is the last approved plan with the open batch of edits applied to it. Nothing
-// here touches the database.
+// The draft, which is the last approved plan with the open batch of edits applied to it, and how
+// staff edit it. Nothing here touches the database.
 import json { Json }
 import sql { Row }
-import ./moves
-import ./plan {
-  Entry, NumberedEntry, Plan, check_unambiguous, disagree, has_default, is_unambiguous,
-}
+import ./plan { Entry, NumberedEntry, Plan, check_unambiguous, disagree, is_unambiguous }
 import ./postal { Code }
 
 // Every write loads the whole draft, so its size has a limit.
@@ -68,10 +65,10 @@ pub data Change { revision: Int, entry_id: Int, before: Entry?, after: Entry? }
 // `code` would have two chutes, by the new entry and by this one.
 pub data Conflict { id: Int, entry: Entry, code: Code }
 
-pub type Refusal = ambiguous(Conflict) | no_such_entry | plan_full
+pub type EditRefusal = ambiguous(Conflict) | no_such_entry | plan_full
 
 // Returns none if the edit is allowed.
-fn Draft.refusal(self, wanted: Edit) -> Refusal? {
+fn Draft.refusal(self, wanted: Edit) -> EditRefusal? {
   spec is_missing = wanted.old_id() is some(id) and not @entries.has(id)
   spec is_full = wanted is :add(_) and @entries.size >= max_entries
 
@@ -167,7 +164,7 @@ fn Draft.apply(edit self, wanted: Edit) -> Change {
 }
 
 // `index` counts a request's edits from 0.
-pub data RefusedEdit { index: Int, reason: Refusal }
+pub data RefusedEdit { index: Int, reason: EditRefusal }
 
 // This is `apply` in a form that a claim can call. It returns none if the edit is refused.
 fn Draft.with_edit(self, wanted: Edit) -> (Draft, Change)? {
@@ -231,190 +228,4 @@ pub fn Draft.apply_all(edit self, edits: [Edit]) -> List<Change> {
 
   self = edited
   changes
-}
-
-// ## Deciding on the batch
-// `seen` is the revision that the supervisor looked at.
-
-// `confirm_moves` holds the number of codes that really move.
-pub type Undecided =
-  | batch_changed
-  | batch_empty
-  | batch_open
-  | already_last
-  | no_default
-  | damaged
-  | confirm_moves(Int)
-
-pub const max_unconfirmed_moves = 10_000
-
-fn Draft.check_batch(self, seen: Int) {
-  if seen != @head.revision { fail Undecided.batch_changed }
-  if @head.batch_size == 0 { fail Undecided.batch_empty }
-}
-
-// A plan that's fit for the sorter. Only `approve` and `restore` make one, and nothing else is
-// saved as a version.
-pub type Approved {
-  pub readonly number: Size,
-  pub readonly entries: Plan,
-  pub readonly restored_from: Int? = none,
-}
-  claim is_unambiguous(@entries) and has_default(@entries)
-
-// Fails unless `entries` may be the next version after `base`.
-fn Head.check_next_version(self, entries: Plan, base: Plan, expected: Int?) {
-  if not has_default(entries) { fail Undecided.no_default }
-
-  // No edit can cause this, but plans are read from a database that other programs can write.
-  if not check_unambiguous(entries) { fail Undecided.damaged }
-
-  moved = moves.count(moves.between(base, entries))
-  is_large = @last_version > 0 and moved > max_unconfirmed_moves
-  if (is_large or expected is not none) and expected != moved {
-    fail Undecided.confirm_moves(moved)
-  }
-}
-
-// Makes the draft's entries the next version, and begins a new batch. `base` is the last version's
-// plan, or an empty one if there's none yet, and `expected` is how many codes the supervisor says
-// will move.
-pub fn Draft.approve(edit self, seen: Int, base: Plan, expected: Int?) -> Approved {
-  spec is_fit = seen == old @head.revision
-    and old @head.batch_size > 0
-    and has_default(old @entries)
-    and is_unambiguous(old @entries)
-  spec really_moved = moves.moved(base, old @entries, none)
-  spec is_confirmed = if expected is some(count) {
-    count == really_moved
-  } else {
-    old @head.last_version == 0 or really_moved <= 10_000
-  }
-
-  claim succeeds == (is_fit and is_confirmed)
-
-  // The other refusals come first, and this one gives the true number.
-  claim if fails reason {
-    if reason is :confirm_moves(count) { is_fit and count == really_moved } else { not is_fit }
-  }
-
-  // Once the sorter has a plan, no large move reaches it unless the supervisor gave its exact size.
-  claim if succeeds and result.number > 1 {
-    moves.moved(base, result.entries, none) <= 10_000
-      or (expected is some(count) and count == moves.moved(base, result.entries, none))
-  }
-
-  claim if fails { identical(self, old self) }
-  claim identical(@entries, old @entries)
-  claim if succeeds {
-    identical(result.entries, @entries) and result.number == @head.last_version
-  }
-
-  claim if succeeds { result.restored_from is none }
-
-  claim if succeeds {
-    @head.revision == old @head.revision + 1
-      and @head.last_version == old @head.last_version + 1
-      and @head.batch_size == 0
-  }
-
-  claim if (old self).is_sound() { @is_sound() }
-
-  // The sorter never gets a plan that leaves a parcel with nowhere to go.
-  claim if succeeds {
-    every code: Code {
-      any _, entry in @entries { entry.prefix.matches(code) }
-    }
-  }
-
-  @check_batch(seen)
-  @head.check_next_version(@entries, base, expected)
-  @head = Head { revision: @head.revision + 1, last_version: @head.next_version() }
-  Approved { number: @head.last_version, entries: @entries }
-}
-
-// Drops the batch. `approved` is the last version's plan, or an empty one if there's none yet.
-pub fn Draft.discard(edit self, seen: Int, approved: Plan) {
-  claim succeeds == (seen == old @head.revision and old @head.batch_size > 0)
-  claim if fails { identical(self, old self) }
-  claim if succeeds { identical(@entries, approved) and @head.batch_size == 0 }
-  claim @head.last_version == old @head.last_version
-
-  // The revision doesn't go back with the entries, or the batch's ids would be given again.
-  claim if succeeds { @head.revision == old @head.revision + 1 }
-
-  @check_batch(seen)
-  @head = Head { revision: @head.revision + 1, last_version: @head.last_version }
-  @entries = approved
-}
-
-// Makes `earlier`, which is version `number`'s plan, both the next version and the draft. The other
-// parameters are as for `approve`.
-pub fn Draft.restore(
-  edit self,
-  seen: Int,
-  number: Int,
-  earlier: Plan,
-  base: Plan,
-  expected: Int?,
-) -> Approved {
-  spec was = old @head
-  spec is_allowed = seen == was.revision and was.batch_size == 0 and number != was.last_version
-  spec is_fit = has_default(earlier) and is_unambiguous(earlier)
-  spec really_moved = moves.moved(base, earlier, none)
-  spec is_confirmed = if expected is some(count) {
-    count == really_moved
-  } else {
-    was.last_version == 0 or really_moved <= 10_000
-  }
-
-  claim succeeds == (is_allowed and is_fit and is_confirmed)
-
-  // It gives the first refusal that applies.
-  claim if fails reason {
-    if seen != was.revision {
-      reason is :batch_changed
-    } else if was.batch_size > 0 {
-      reason is :batch_open
-    } else if number == was.last_version {
-      reason is :already_last
-    } else if is_fit {
-      reason is :confirm_moves(count) and count == really_moved
-    } else {
-      reason is :no_default | :damaged
-    }
-  }
-
-  claim if fails { identical(self, old self) }
-  claim if succeeds {
-    identical(result.entries, earlier) and identical(@entries, earlier)
-  }
-
-  claim if succeeds {
-    result.number == @head.last_version and result.restored_from == number
-  }
-
-  claim if succeeds {
-    @head.revision == was.revision + 1
-      and @head.last_version == was.last_version + 1
-      and @head.batch_size == 0
-  }
-
-  // Nobody's unapproved edit is dropped, or becomes part of a version.
-  claim if was.batch_size > 0 { fails and identical(self, old self) }
-
-  // Going back is no way around the confirmation of a large move.
-  claim if succeeds and result.number > 1 {
-    moves.moved(base, result.entries, none) <= 10_000
-      or (expected is some(count) and count == moves.moved(base, result.entries, none))
-  }
-
-  if seen != @head.revision { fail Undecided.batch_changed }
-  if @head.batch_size > 0 { fail Undecided.batch_open }
-  if number == @head.last_version { fail Undecided.already_last }
-  @head.check_next_version(earlier, base, expected)
-
-  @head = Head { revision: @head.revision + 1, last_version: @head.next_version() }
-  @entries = earlier
-  Approved { number: @head.last_version, entries: earlier, restored_from: number }
 }

@@ -1,19 +1,19 @@
 import ./plan { deciding_id }
 import ./postal { PrefixRange }
 
-fn entry(prefix: Str, chute: Str) -> Entry {
+pub fn entry(prefix: Str, chute: Str) -> Entry {
   Entry { prefix: PrefixRange.read(prefix) else panic("it's a range"), chute }
 }
 
-fn add(prefix: Str, chute: Str) -> Edit { :add(entry(prefix, chute)) }
+pub fn add(prefix: Str, chute: Str) -> Edit { :add(entry(prefix, chute)) }
 
 fn put(id: Int, prefix: Str, chute: Str) -> Edit {
   :replace(NumberedEntry { id, prefix: entry(prefix, chute).prefix, chute })
 }
 
-fn remove(id: Int) -> Edit { :remove(EntryId { id }) }
+pub fn remove(id: Int) -> Edit { :remove(EntryId { id }) }
 
-fn draft_of(edits: [Edit]) -> Draft {
+pub fn draft_of(edits: [Edit]) -> Draft {
   var draft = Draft {}
   _ = draft.apply_all(edits)
   draft
@@ -57,52 +57,6 @@ test "a full plan takes no new entry, but can still be edited" {
   _ = draft.apply(add("", "A"))
   expect draft.refusal(add("1", "A")) == :plan_full
   expect draft.refusal(each(put(1, "1", "B"), remove(1))) is none
-}
-
-// ## Restoring
-
-// Returns the draft at revision 6, and the plans of its two versions. They differ in 1,000 codes.
-fn two_versions() -> (Draft, Plan, Plan) {
-  var draft = draft_of([add("", "A"), add("10", "B")])
-  first = draft.approve(2, Plan(), none).entries
-  _ = draft.apply_all([remove(2), add("10", "C")])
-  second = draft.approve(5, first, none).entries
-  (draft, first, second)
-}
-
-test "a restore brings back a version's entries with their ids, and no id is given again" {
-  (start, first, second) = two_versions()
-  var draft = copy start
-  restored = draft.restore(6, 1, first, second, none)
-  expect restored.number == 3 and restored.restored_from == 1 and restored.entries == first
-  expect draft == Draft { head: Head { revision: 7, last_version: 3 }, entries: first }
-  expect draft.is_valid() and draft.apply(add("2", "D")).entry_id == 8
-}
-
-test "a restore's refusals come in order, and leave the draft as it was" {
-  (start, first, second) = two_versions()
-  var draft = copy start
-  expect draft.restore(each(5, 7), 2, second, second, 7) fails :batch_changed
-  expect draft.restore(6, 2, second, second, 7) fails :already_last
-  expect draft.restore(6, 1, first, second, 7) fails :confirm_moves(1_000)
-  expect draft == start
-
-  // These edits cancel out, but they're still someone's batch.
-  _ = draft.apply_all([add("2", "D"), remove(7)])
-  edited = copy draft
-  expect draft.restore(6, 2, second, second, 7) fails :batch_changed
-  expect draft.restore(8, 2, second, second, 7) fails :batch_open
-  expect draft.restore(8, 1, first, second, none) fails :batch_open
-  expect draft == edited
-}
-
-test "a stored version that's been damaged isn't restored" {
-  (start, first, second) = two_versions()
-  var draft = copy start, damaged = copy first
-  damaged[3] = entry("10", "C")
-  expect draft.restore(6, 1, damaged, second, none) fails :damaged
-  expect draft.restore(6, 1, Plan(), second, none) fails :no_default
-  expect draft == start
 }
 
 // ## A model

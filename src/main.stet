@@ -10,17 +10,17 @@ import server/session
 import server/session_sql
 import ./account_routes
 import ./accounts { FirstSupervisor, Role }
+import ./batches
 import ./database
+import ./decisions
 import ./draft_routes
+import ./draft_store
 import ./lookups
 import ./refusals
 import ./reports
 import ./sessions
 import ./version_routes
-import ./draft_store
 import ./versions
-import ./batches
-import ./draft
 
 // Only these write to the database, so the draft can't change without keeping its rules.
 claim never uses Db.write except [
@@ -35,9 +35,9 @@ claim never uses Db.write except [
 ]
 
 // The batch is only decided, and a version restored, in the handlers that take a supervisor.
-claim never uses draft.Draft.approve except [version_routes.approve]
-claim never uses draft.Draft.discard except [version_routes.discard]
-claim never uses draft.Draft.restore except [version_routes.restore]
+claim never uses decisions.approve except [version_routes.approve]
+claim never uses decisions.discard except [version_routes.discard]
+claim never uses decisions.restore except [version_routes.restore]
 
 fn add_routes(edit router: http.Router<Text>) {
   // Every other route needs a session, including any that's added later.

@@ -2,7 +2,8 @@
 import error
 import json { Json }
 import server/http
-import ./draft { Head, RefusedEdit, Undecided }
+import ./decisions { DecisionRefusal }
+import ./draft { Head, RefusedEdit }
 import ./postal { PrefixRange }
 
 // An entry that the refused request itself added has no id. It was never saved, so another entry
@@ -71,7 +72,7 @@ fn ask_to_confirm(moved: Int, restoring: Int?) -> Text {
 }
 
 // `restoring` is the version that was asked for, if the decision is a restore.
-pub fn of_decision(reason: Undecided, restoring: Int? = none) -> error.Error {
+pub fn of_decision(reason: DecisionRefusal, restoring: Int? = none) -> error.Error {
   match reason {
     :batch_changed => error.conflict(
       "The draft isn't at that revision. Look at its edits again.",

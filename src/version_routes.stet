@@ -7,7 +7,8 @@ import server/sheets
 import server/verbs { Verbs }
 import ./accounts { Supervisor }
 import ./batches { LoggedEdit }
-import ./draft { Draft, Head }
+import ./decisions
+import ./draft { Head }
 import ./draft_store
 import ./pages { PlanPage }
 import ./plan { Plan }
@@ -54,17 +55,17 @@ fn read_last_plan(edit tx: Tx) -> Plan {
 
 fn approve(supervisor: Supervisor, edit tx: Tx, seen: Approval) -> Created<Head> {
   // The supervisor approves the revision that they looked at, and a success means that it's saved.
-  claim before Draft.approve(_, revision, _, _) { revision == seen.revision }
+  claim before decisions.approve(_, revision, _, _) { revision == seen.revision }
   claim if succeeds { versions.add returned _ }
 
   // The number is the supervisor's own, and it's checked against the last version.
-  claim before Draft.approve(_, _, compared, expected) {
+  claim before decisions.approve(_, _, compared, expected) {
     expected == seen.moved and last read_last_plan returned stored and identical(compared, stored)
   }
 
   base = read_last_plan(edit tx)
   (approved, saved) = draft_store.update(edit tx, whole => {
-    whole.approve(seen.revision, base, seen.moved) catch reason {
+    decisions.approve(edit whole, seen.revision, base, seen.moved) catch reason {
       fail refusals.of_decision(reason)
     }
   })
@@ -76,7 +77,7 @@ fn approve(supervisor: Supervisor, edit tx: Tx, seen: Approval) -> Created<Head>
 data Seen is Json { revision: Int }
 
 fn discard(supervisor: Supervisor, edit tx: Tx, seen: Seen) -> Head {
-  claim before Draft.discard(_, revision, restored) {
+  claim before decisions.discard(_, revision, restored) {
     revision == seen.revision
       and last read_last_plan returned stored
       and identical(restored, stored)
@@ -84,7 +85,9 @@ fn discard(supervisor: Supervisor, edit tx: Tx, seen: Seen) -> Head {
 
   approved = read_last_plan(edit tx)
   (_, saved) = draft_store.update(edit tx, whole => {
-    whole.discard(seen.revision, approved) catch reason { fail refusals.of_decision(reason) }
+    decisions.discard(edit whole, seen.revision, approved) catch reason {
+      fail refusals.of_decision(reason)
+    }
   })
 
   batches.delete_open(edit tx, supervisor, saved.head)
@@ -94,7 +97,7 @@ fn discard(supervisor: Supervisor, edit tx: Tx, seen: Seen) -> Head {
 fn restore(supervisor: Supervisor, edit tx: Tx, version: Str, seen: Approval) -> Created<Head> {
   // The revision and the number of moves are the supervisor's own, and the moves are counted from
   // the last version.
-  claim before Draft.restore(_, revision, _, _, compared, expected) {
+  claim before decisions.restore(_, revision, _, _, compared, expected) {
     revision == seen.revision
       and expected == seen.moved
       and last read_last_plan returned stored
@@ -102,7 +105,7 @@ fn restore(supervisor: Supervisor, edit tx: Tx, version: Str, seen: Approval) ->
   }
 
   // The plan is that of the version that was asked for, and a success means that it's saved.
-  claim before Draft.restore(_, _, source, entries, _, _) {
+  claim before decisions.restore(_, _, source, entries, _, _) {
     any versions.find(_, name) returned found {
       name == version
         and source == found.number
@@ -118,7 +121,7 @@ fn restore(supervisor: Supervisor, edit tx: Tx, version: Str, seen: Approval) ->
   earlier = versions.read_plan(edit tx, number)
   base = read_last_plan(edit tx)
   (approved, saved) = draft_store.update(edit tx, whole => {
-    whole.restore(seen.revision, number, earlier, base, seen.moved) catch reason {
+    decisions.restore(edit whole, seen.revision, number, earlier, base, seen.moved) catch reason {
       fail refusals.of_decision(reason, restoring: number)
     }
   })

@@ -5,7 +5,7 @@ import sql { Row }
 import server/db { Page, PageRequest, Tx }
 import server/tables
 import ./accounts { Supervisor }
-import ./draft { Approved }
+import ./decisions { Approved }
 import ./plan { NumberedEntry, Plan, holds }
 
 pub data Version is Json, Row {
