@@ -15,21 +15,35 @@ pub type DecisionRefusal =
   | damaged
   | confirm_moves(Int)
 
-pub const max_unconfirmed_moves = 10_000
-
-fn check_batch(head: Head, seen: Int) {
+fn check_seen(head: Head, seen: Int) {
   if seen != head.revision { fail DecisionRefusal.batch_changed }
-  if head.batch_size == 0 { fail DecisionRefusal.batch_empty }
 }
 
-// A plan that's fit for the sorter. Only `approve` and `restore` make one, and nothing else is
-// saved as a version.
+// ## Making a version
+// An approval and a restore both end here. `base` is the last version's plan, or an empty one if
+// there's none yet, and `expected` is how many codes the supervisor says will move.
+
+// A plan that's fit for the sorter. Only `make_version` makes one, and nothing else is saved as a
+// version.
 pub type Approved {
   pub readonly number: Size,
   pub readonly entries: Plan,
-  pub readonly restored_from: Int? = none,
+  pub readonly restored_from: Int?,
 }
   claim is_unambiguous(@entries) and has_default(@entries)
+
+// The claims' own words for when a move is confirmed. They share nothing with `check_next_version`,
+// not even its limit, so that one slip can't change both.
+spec fn is_confirmed(head: Head, entries: Plan, base: Plan, expected: Int?) -> Bool {
+  really_moved = moves.moved(base, entries, none)
+  if expected is some(count) {
+    count == really_moved
+  } else {
+    head.last_version == 0 or really_moved <= 10_000
+  }
+}
+
+const max_unconfirmed_moves = 10_000
 
 // Fails unless `entries` may be the next version after `base`.
 fn check_next_version(head: Head, entries: Plan, base: Plan, expected: Int?) {
@@ -45,32 +59,45 @@ fn check_next_version(head: Head, entries: Plan, base: Plan, expected: Int?) {
   }
 }
 
-// Makes the draft's entries the next version, and begins a new batch. `base` is the last version's
-// plan, or an empty one if there's none yet, and `expected` is how many codes the supervisor says
-// will move.
+// Makes `entries` the next version, and begins a new batch.
+fn make_version(
+  edit head: Head,
+  entries: Plan,
+  base: Plan,
+  expected: Int?,
+  restored_from: Int? = none,
+) -> Approved {
+  // Once the sorter has a plan, no large move reaches it unless the supervisor gave its exact size.
+  claim if succeeds and result.number > 1 {
+    moves.moved(base, result.entries, none) <= 10_000
+      or (expected is some(count) and count == moves.moved(base, result.entries, none))
+  }
+
+  check_next_version(head, entries, base, expected)
+  head = Head { revision: head.revision + 1, last_version: head.next_version() }
+  Approved { number: head.last_version, entries, restored_from }
+}
+
+// ## Deciding on the batch
+
+fn check_batch(head: Head, seen: Int) {
+  check_seen(head, seen)
+  if head.batch_size == 0 { fail DecisionRefusal.batch_empty }
+}
+
+// Makes the draft's entries the next version.
 pub fn approve(edit draft: Draft, seen: Int, base: Plan, expected: Int?) -> Approved {
   spec is_fit = seen == old draft.head.revision
     and old draft.head.batch_size > 0
     and has_default(old draft.entries)
     and is_unambiguous(old draft.entries)
   spec really_moved = moves.moved(base, old draft.entries, none)
-  spec is_confirmed = if expected is some(count) {
-    count == really_moved
-  } else {
-    old draft.head.last_version == 0 or really_moved <= 10_000
-  }
 
-  claim succeeds == (is_fit and is_confirmed)
+  claim succeeds == (is_fit and is_confirmed(old draft.head, old draft.entries, base, expected))
 
   // The other refusals come first, and this one gives the true number.
   claim if fails reason {
     if reason is :confirm_moves(count) { is_fit and count == really_moved } else { not is_fit }
-  }
-
-  // Once the sorter has a plan, no large move reaches it unless the supervisor gave its exact size.
-  claim if succeeds and result.number > 1 {
-    moves.moved(base, result.entries, none) <= 10_000
-      or (expected is some(count) and count == moves.moved(base, result.entries, none))
   }
 
   claim if fails { identical(draft, old draft) }
@@ -97,9 +124,7 @@ pub fn approve(edit draft: Draft, seen: Int, base: Plan, expected: Int?) -> Appr
   }
 
   check_batch(draft.head, seen)
-  check_next_version(draft.head, draft.entries, base, expected)
-  draft.head = Head { revision: draft.head.revision + 1, last_version: draft.head.next_version() }
-  Approved { number: draft.head.last_version, entries: draft.entries }
+  make_version(edit draft.head, draft.entries, base, expected)
 }
 
 // Drops the batch. `approved` is the last version's plan, or an empty one if there's none yet.
@@ -120,8 +145,9 @@ pub fn discard(edit draft: Draft, seen: Int, approved: Plan) {
   draft.entries = approved
 }
 
-// Makes `earlier`, which is version `number`'s plan, both the next version and the draft. The other
-// parameters are as for `approve`.
+// ## Going back
+
+// Makes `earlier`, which is version `number`'s plan, both the next version and the draft.
 pub fn restore(
   edit draft: Draft,
   seen: Int,
@@ -134,13 +160,8 @@ pub fn restore(
   spec is_allowed = seen == was.revision and was.batch_size == 0 and number != was.last_version
   spec is_fit = has_default(earlier) and is_unambiguous(earlier)
   spec really_moved = moves.moved(base, earlier, none)
-  spec is_confirmed = if expected is some(count) {
-    count == really_moved
-  } else {
-    was.last_version == 0 or really_moved <= 10_000
-  }
 
-  claim succeeds == (is_allowed and is_fit and is_confirmed)
+  claim succeeds == (is_allowed and is_fit and is_confirmed(was, earlier, base, expected))
 
   // It gives the first refusal that applies.
   claim if fails reason {
@@ -175,18 +196,11 @@ pub fn restore(
   // Nobody's unapproved edit is dropped, or becomes part of a version.
   claim if was.batch_size > 0 { fails and identical(draft, old draft) }
 
-  // Going back is no way around the confirmation of a large move.
-  claim if succeeds and result.number > 1 {
-    moves.moved(base, result.entries, none) <= 10_000
-      or (expected is some(count) and count == moves.moved(base, result.entries, none))
-  }
-
-  if seen != draft.head.revision { fail DecisionRefusal.batch_changed }
+  check_seen(draft.head, seen)
   if draft.head.batch_size > 0 { fail DecisionRefusal.batch_open }
   if number == draft.head.last_version { fail DecisionRefusal.already_last }
-  check_next_version(draft.head, earlier, base, expected)
 
-  draft.head = Head { revision: draft.head.revision + 1, last_version: draft.head.next_version() }
+  approved = make_version(edit draft.head, earlier, base, expected, restored_from: number)
   draft.entries = earlier
-  Approved { number: draft.head.last_version, entries: earlier, restored_from: number }
+  approved
 }

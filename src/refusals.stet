@@ -61,18 +61,14 @@ pub fn of_edit(refused: RefusedEdit, saved: Head) -> error.Error {
 
 data MovesError is Json { error: Text, code: Text, moved: Int }
 
-// A version's own moves are from the one before it, but restoring it moves codes from the last.
-fn ask_to_confirm(moved: Int, restoring: Int?) -> Text {
-  codes = moved.with_noun("code", "codes")
-  if restoring is some(number) {
-    "Restoring version {number} moves {codes}. Check /versions/{number}/moves?since=latest and give that number as `moved`."
-  } else {
-    "The batch moves {codes}. Check its moves, and give that number as `moved`."
-  }
+fn ask_to_confirm(moved: Int, message: Str) -> error.Error {
+  body = MovesError { error: message, code: "confirm_moves", moved }
+  with_body(error.conflict("the moves weren't confirmed"), json.encode(body))
 }
 
-// `restoring` is the version that was asked for, if the decision is a restore.
-pub fn of_decision(reason: DecisionRefusal, restoring: Int? = none) -> error.Error {
+fn codes(count: Int) -> Text { count.with_noun("code", "codes") }
+
+pub fn of_decision(reason: DecisionRefusal) -> error.Error {
   match reason {
     :batch_changed => error.conflict(
       "The draft isn't at that revision. Look at its edits again.",
@@ -85,11 +81,21 @@ pub fn of_decision(reason: DecisionRefusal, restoring: Int? = none) -> error.Err
     :no_default =>
       error.conflict("The plan needs a default entry, whose prefix is empty.", code: "no_default")
     :damaged => error.new(500, "the stored plan is ambiguous")
-    :confirm_moves(moved) => {
-      body = MovesError { error: ask_to_confirm(moved, restoring), code: "confirm_moves", moved }
-      with_body(error.conflict("the moves weren't confirmed"), json.encode(body))
-    }
+    :confirm_moves(moved) => ask_to_confirm(
+      moved,
+      "The batch moves {codes(moved)}. Check its moves, and give that number as `moved`.",
+    )
   }
+}
+
+// A version's own moves are from the one before it, but restoring it moves codes from the last. So
+// this names the report to check.
+pub fn of_restore(reason: DecisionRefusal, version: Int) -> error.Error {
+  :confirm_moves(moved) = reason else return of_decision(reason)
+  ask_to_confirm(
+    moved,
+    "Restoring version {version} moves {codes(moved)}. Check /versions/{version}/moves?since=latest and give that number as `moved`.",
+  )
 }
 
 // Makes the response for every failure.

@@ -122,7 +122,7 @@ fn restore(supervisor: Supervisor, edit tx: Tx, version: Str, seen: Approval) ->
   base = read_last_plan(edit tx)
   (approved, saved) = draft_store.update(edit tx, whole => {
     decisions.restore(edit whole, seen.revision, number, earlier, base, seen.moved) catch reason {
-      fail refusals.of_decision(reason, restoring: number)
+      fail refusals.of_restore(reason, number)
     }
   })
 
