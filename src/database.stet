@@ -1,4 +1,4 @@
-// The database's tables, and whether it can be reached.
+// The database's tables and rules, and whether it can be reached.
 import tasks
 import server/db
 import server/db_group
@@ -11,6 +11,39 @@ pub fn is_reachable() -> Bool {
   _ = tasks.limit_waits(2s, () => db.one<Int>("select 1")) catch _ { return false }
   true
 }
+
+// ## The rules that the database keeps today
+// It keeps these for any program that writes to it, and gives a broken one's name in its error. The
+// step in brackets has the rule's current text. Bring this list up to date with each new step.
+//
+// The draft's counters:
+// - draft_is_kept: their row can't be deleted. [draft_is_kept]
+// - revision_rises: each update raises the revision. [revision_rises]
+// - versions_have_no_gaps: `last_version` stays, or rises by one to a version that's stored.
+//   [versions_have_no_gaps]
+//
+// A new version, as it's committed:
+// - version_is_the_draft: it has the draft's `last_version` for its number, and exactly the draft's
+//   entries, which `entry_count` counts. [check_new_version]
+// - version_has_default: one of those has the empty prefix. [check_new_version]
+//
+// A stored version:
+// - version_is_final, version_is_kept: it can't be updated or deleted. [the steps of those names]
+// - version_entry_is_final, version_entry_is_kept: nor can its entries. [the steps of those names]
+// - version_takes_no_more: it never has more entries than its `entry_count`. [count_new_entries,
+//   run by the trigger that check_new_entries added]
+//
+// The log of edits:
+// - plan_edit_is_final: an edit can't be updated. [plan_edit_is_final]
+// - batch_is_open: only the open batch gains or loses edits, and the log can't be truncated.
+//   [hold_batch_open, run by the triggers that check_batch_is_open added]
+//
+// ignore_temp_tables then alters the functions of check_new_version, count_new_entries and
+// hold_batch_open, so that a temporary table can't fool them. Keys, references and the checks on
+// one column are in the step that made their column. No rule guards the draft's entries, or looks
+// for ambiguity.
+
+// ## The steps, in the order that they run
 
 pub type Migrations {}
 
