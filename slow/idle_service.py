@@ -12,45 +12,37 @@ from pathlib import Path
 
 sys.dont_write_bytecode = True
 sys.path.insert(0, str(Path(__file__).parent.parent / "test"))
-from full_plan import MAX_ENTRIES, add, apply_all, decide, must, read_pages, run, sql
+from service import ALL_CODES, MAX_ENTRIES, add, apply_all, approve, discard, must, read_pages
+from service import remove, replace, restore, run, sql
 
 CODES = [f"{n:05}" for n in range(MAX_ENTRIES - 1)]
 IDLE_SECONDS = 90
 
 
-def replace(id, prefix, chute):
-    return {**add(prefix, chute), "op": "replace", "id": id}
-
-
-def remove(ids):
-    return [{"op": "remove", "id": id} for id in ids]
-
-
-def publish(edits):
-    apply_all(edits)
-    decide(201, "/draft/approve", moved=100_000)
-
-
 def check_restores():
-    publish([add("", "M")] + [add(code, "A") for code in CODES])
-    publish([replace(1, "", "N")] + [replace(at + 2, code, "B") for at, code in enumerate(CODES)])
-    publish(remove(range(2, MAX_ENTRIES + 1)) + [replace(1, "", "O")])
+    apply_all([add("", "M")] + [add(code, "A") for code in CODES])
+    approve(moved=ALL_CODES)
+    apply_all([replace(1, "", "N")] + [replace(at + 2, code, "B") for at, code in enumerate(CODES)])
+    approve(moved=ALL_CODES)
+    apply_all([remove(id) for id in range(2, MAX_ENTRIES + 1)] + [replace(1, "", "O")])
+    approve(moved=ALL_CODES)
     time.sleep(IDLE_SECONDS)
 
-    decide(201, "/versions/2/restore", moved=100_000)
-    decide(201, "/versions/1/restore", moved=100_000)
+    restore(2, moved=ALL_CODES)
+    restore(1, moved=ALL_CODES)
     assert must(200, "/versions/5/plan.csv") == must(200, "/versions/1/plan.csv")
 
 
 def check_discards():
-    publish([add(code, "A") for code in CODES] + [add("", "A")])
+    apply_all([add(code, "A") for code in CODES] + [add("", "A")])
+    approve(moved=ALL_CODES)
     approved = read_pages("/draft/entries")
-    apply_all(remove(range(1, MAX_ENTRIES)))
+    apply_all([remove(id) for id in range(1, MAX_ENTRIES)])
     time.sleep(IDLE_SECONDS)
 
-    decide(200, "/draft/discard")
+    discard()
     apply_all([replace(at + 1, code, "B") for at, code in enumerate(CODES[:20_000])])
-    decide(200, "/draft/discard")
+    discard()
     assert read_pages("/draft/entries") == approved
 
 

@@ -7,7 +7,7 @@ import shutil
 import sys
 
 sys.dont_write_bytecode = True
-from full_plan import MAX_EDITS, MAX_ENTRIES, add, decide, must, promptly, run, sql
+from service import ALL_CODES, MAX_EDITS, MAX_ENTRIES, approve, discard, promptly, replace, restore, run, sql
 
 TABLES = ["draft", "draft_entry", "plan_edit", "version", "version_entry"]
 
@@ -47,29 +47,25 @@ def store_batch():
           from (select count(*) as size from draft_entry) counted""")
 
 
-def restore(version):
-    decide(201, f"/versions/{version}/restore", moved=100_000)
-
-
 def work_on_small_plans():
     """Each connection keeps the way that it found to run a statement, once it has run it a few times."""
     for version in [SMALL, OTHER_SMALL] * 30:
-        restore(version)
+        restore(version, moved=ALL_CODES)
 
 
 def make_each_large_write():
-    restore(LARGE)
-    restore(SAME_IDS)
+    restore(LARGE, moved=ALL_CODES)
+    restore(SAME_IDS, moved=ALL_CODES)
     store_batch()
-    decide(200, "/draft/discard")
+    discard()
 
     ids = range(MAX_ENTRIES - MAX_EDITS + 1, MAX_ENTRIES + 1)
-    edits = [{**add(f"{id - 1:05}", "Y"), "op": "replace", "id": id} for id in ids]
+    edits = [replace(id, f"{id - 1:05}", "Y") for id in ids]
     promptly(200, "/draft/edits", {"edits": edits})
-    decide(201, "/draft/approve", moved=MAX_EDITS)
+    approve(moved=MAX_EDITS)
 
-    restore(OTHER_IDS)
-    restore(OTHER_SMALL)
+    restore(OTHER_IDS, moved=ALL_CODES)
+    restore(OTHER_SMALL, moved=ALL_CODES)
 
 
 def check_never_measured():
@@ -79,7 +75,7 @@ def check_never_measured():
 
 def check_measured_when_nearly_empty():
     """Only the draft's last row is left, so its table keeps all of its pages."""
-    restore(OTHER_IDS)
+    restore(OTHER_IDS, moved=ALL_CODES)
     sql("vacuum full draft_entry", f"delete from draft_entry where id < {2 * MAX_ENTRIES}")
     sql(f"vacuum analyze {', '.join(TABLES)}")
     make_each_large_write()
