@@ -1,24 +1,23 @@
 # Parcel Sort Plan Editor
 
-An HTTP service, on Postgres, in which a sorting centre's staff maintain the plan that maps postal codes to chutes.
+A parcel sorting centre's machine, the *sorter*, sends each parcel down a chute by its postal code. This is the HTTP service in which staff maintain the plan that it follows. It refuses any edit that would give a code two chutes, shows what a change would do before a supervisor approves it, and keeps every approved plan in Postgres.
 
-Each entry of the plan has a chute and a prefix of a five-digit code, such as `104`, or a range of prefixes of one length, such as `100-149`. The empty prefix is the default. A code goes to the chute of the longest prefix that matches it. Staff edit one shared *draft*, and their edits collect in a *batch*. A supervisor discards the batch, or approves it, which makes the draft the next numbered *version* for the sorter. A supervisor can also *restore* an earlier version, which approves its plan again as the next one.
+Each entry of the plan has a chute and a prefix of a five-digit code, such as `104`, or a range of prefixes of one length, such as `100-149`. The empty prefix is the default. A code goes to the chute of the longest prefix that matches it. Staff edit one shared *draft*, and their edits collect in a *batch*. A supervisor discards the whole batch, or approves it, which makes the draft the next numbered *version* for the sorter. A supervisor can also *restore* an earlier version, which approves its plan again as the next one.
 
-## Running it
+## Trying it
 
-Build it with `stet release`, and run `out/main` with these settings. It makes its own tables, in Postgres 14 or later, and several copies can share them.
+You need `stet`, Postgres 14 or later, and curl 7.82 or later. Run these commands in one shell, from the project's folder. They build the server, which takes a minute or so, and start it on a new, empty database with a supervisor named sue:
 
-| Setting | Meaning |
-|-|-|
-| `DATABASE_URL` | The database |
-| `SUPERVISOR_NAME`, `SUPERVISOR_PASSWORD` | A supervisor to add at startup, if no account has that name. The first start needs them |
-| `HOST`, `PORT` | Where it listens, which is 127.0.0.1 and 8080 by default |
-| `HOSTS` | The names that it answers to, once it's deployed. Put it behind TLS then |
-| `STET_BEHIND_PROXY` | Set it to `https` behind a TLS proxy, or everyone shares one address's limit on wrong passwords |
-
-With a supervisor named sue, whose password is "sorted by dawn":
+    stet build
+    export SUPERVISOR_NAME=sue SUPERVISOR_PASSWORD='sorted by dawn'
+    DATA=$(mktemp -d) kit/bin/with-database tmp/main > server.log 2>&1 &
+    server=$!
 
     url=http://127.0.0.1:8080
+    curl -s -o /dev/null --retry 30 --retry-delay 1 --retry-connrefused $url/healthz
+
+Sue signs in and adds two entries. A third is refused, because it conflicts with one of those. She approves the batch, looks a code up, and downloads the sorter's file:
+
     token=$(curl -s $url/session --json '{"name": "sue", "password": "sorted by dawn"}' | cut -d'"' -f4)
     api() { curl -s -H "Authorization: Bearer $token" "$@"; echo; }
 
@@ -31,6 +30,8 @@ With a supervisor named sue, whose password is "sorted by dawn":
     # {"error":"Entry 2 (100-149) already matches 14000, with chute B2.","code":"ambiguous", …}
 
     api $url/draft/approve --json '{"revision": 2}'
+    # {"revision":3,"last_version":1,"batch_size":0}
+
     api $url/versions/latest/codes/10435
     # {"postal_code":"10435","chute":"B2","entry":{"id":2,"prefix":"100-149","chute":"B2"},"version":1}
 
@@ -94,6 +95,38 @@ Version 2 turns out to be wrong. The supervisor sees what going back to version 
 
 The sorter now gets version 1's plan from `latest`, and the draft has it too. Had more than 10,000 codes moved, the restore would have needed their number as `moved`, as an approval does.
 
+When you've finished, stop the server. Its database stops with it.
+
+    kill $server
+
+## Running it for real
+
+Build it with `stet release`, and run `out/main` with these settings. It needs an existing database in Postgres 14 or later, and makes its own tables there. Several copies can share them.
+
+| Setting | Meaning |
+|-|-|
+| `DATABASE_URL` | The database, such as `postgres://USER:PASSWORD@HOST/NAME` |
+| `SUPERVISOR_NAME`, `SUPERVISOR_PASSWORD` | A supervisor to add at startup, if no account has that name. The first start needs them |
+| `HOST`, `PORT` | Where it listens, which is 127.0.0.1 and 8080 by default |
+| `HOSTS` | The names that it answers to, once it's deployed. Put it behind TLS then |
+| `STET_BEHIND_PROXY` | Set it to `https` behind a TLS proxy, or everyone shares one address's limit on wrong passwords |
+| `STET_MEMORY` | Its limit on memory, such as `1G`. By default that's the container's, or the whole machine's |
+
+### Memory and time
+
+A plan has at most 50,000 entries. The figures here were measured at that size, on four cores.
+
+**The largest plan needs `STET_MEMORY=256M` when nobody else is at work, so allow `1G` for a server that people share.** A restore that rewrites every entry got 500 with 192M, sometimes got it with 224M, and worked with 256M. Beside eleven callers who kept reading reports and the sorter's file, it sometimes got 500 with 512M, and worked with 1G. Postgres needs its own memory on top of that.
+
+| Request | About how long it takes |
+|-|-|
+| A lookup | Under 0.1 s |
+| A page of a report, even if every code moves | 0.2 s |
+| An edit | Under 1 s |
+| An approval | 1 to 2 s |
+| A discard | 1 to 2 s, and 1.6 s more for each million edits in its batch |
+| A restore | Up to 3 s |
+
 ## Routes
 
 All but `POST /session` and `GET /healthz` need a session's token. Those marked * are for supervisors.
@@ -104,7 +137,7 @@ All but `POST /session` and `GET /healthz` need a session's token. Those marked 
 | `POST /session` | Signs in with `name` and `password`, and returns a `token` |
 | `GET /session` | Says who is signed in |
 | `DELETE /session`, `DELETE /sessions` | Signs out here, or at every terminal |
-| `PUT /password` | Takes `old_password` and `new_password` |
+| `PUT /password` | Takes `old_password` and `new_password`, and ends all of the account's sessions |
 | `GET /accounts`, `POST /accounts` * | Lists accounts, or adds one with a `name`, a `password` and a `role` of `staff` or `supervisor` |
 | `DELETE /accounts/:name`, `DELETE /accounts/:name/sessions` * | Closes an account, or just signs it out everywhere |
 | `GET /draft`, `GET /draft/entries` | Shows the draft's `revision`, `last_version` and `batch_size`, or its entries |
@@ -133,63 +166,30 @@ Restoring a version that doesn't exist gets 404. After that, a refused restore g
 
 ## What's proved, and what's tested
 
+The code that makes each decision is proved, for every plan and postal code. The code that stores its answer and sends it back is mostly only tested. `stet prove` checks the proofs, and `stet test --scripts` runs the tests.
+
 ### Proved
-The code that makes each decision is proved to keep these rules, for every plan and postal code. A plan is *ambiguous* if two entries of one length send a code to different chutes. All the rules share these gaps:
-- The proofs take a plan as it was read from the database. What's stored and read back, and locking, are only tested.
-- The routes are proved only in part. They pass a request to that code, and save and send back its answer. The rest of that is tested, including each reply's JSON and each 409's `code`.
-- A request that the rules allow can still fail, as when it runs out of time or memory, or panics.
 
-**Routing**
-- A code is accepted just when it's five digits, and a prefix matches just the codes that begin with it. A range is read as it's written, and reads back the same from the text that's stored.
-- A lookup in a plan gives the longest entry that matches, and that entry's chute. It's refused only if the code is malformed or nothing matches. In an unambiguous plan, no entry of that length gives another chute.
-- The sorter's file has one row for each entry, with its prefixes' leading zeros, and the first row that matches a code is the entry that a lookup gives.
+- **Routing.** A lookup in a plan gives the longest entry that matches, and is refused only if the code isn't five digits or nothing matches. The sorter's file has a row for each entry, and its first row that matches a code is the entry that a lookup gives.
+- **Editing.** Edits never make a plan *ambiguous*, which would mean that two entries of one length send a code to different chutes. They're refused only for a real conflict, a missing entry or a full plan, and the draft is then exactly as it was. Otherwise they do just what they say, in order, and no id is given twice.
+- **Reports.** The moves and the chutes' counts agree exactly with the lookups in the two plans. The idle entries are just those that no lookup gives, apart from the oldest default, and removing them all changes no lookup.
+- **Approving and discarding.** Any change that the server makes to the draft raises its revision, and a supervisor's decision is refused unless it gives the current one. An approval makes exactly the draft's entries the next version, and only if they give every code one chute. A discard puts back the last version's plan.
+- **Restoring.** A restore gives the new version and the draft exactly the entries that were asked for, ids included. It never drops or approves an edit of the batch.
+- **Refusing a decision.** After version 1, no approval or restore moves more than 10,000 codes without their exact number. A decision is refused only for the reasons under Routes, or because a stored plan is damaged, and the draft is then as it was.
+- **Access.** Every route but signing in and the health check is declared to need a session, and approving, discarding and restoring to need a supervisor's. Changing a password or closing an account succeeds only once the server library has ended that account's sessions.
 
-**Editing**
-- Edits never make an unambiguous plan ambiguous, or take it past its limit of entries. An edit is refused only if it's ambiguous, its entry is missing or the plan is full. The conflict that's found is a real one.
-- An accepted edit does what it says to one entry, and leaves the others alone. A new entry gets an id that the server has never given before.
-- A list of edits does just what they would do one at a time, in order. It's refused only at the first edit that would be, with that edit's index and reason, and the draft is then exactly as it was.
-
-**Reports**
-
-These are about the whole list that's worked out from the plans. Picking those plans, and cutting the list into pages, is only tested.
-- The moves list a code just when its lookups in the two plans differ in chute, once, in order and with those chutes. Each run is as long as it can be. A filter keeps just the codes from or to its chute, and `moved` is the number of codes that are listed.
-- The chutes are just those that either plan names, once each and in ASCII order. Each one's counts agree with the lookups, and it's new just when the base doesn't name it.
-- The idle entries are just those that no lookup gives, apart from the oldest default, in order of id. Removing them all changes no lookup, keeps a default if there was one, and leaves none idle.
-
-**Batches and versions**
-- Any change that the server makes to the draft raises its revision, and each edit adds one to `batch_size`. The list of edits that a supervisor sees is only tested.
-- A new version has the last one's number plus one. Approving it leaves the draft's entries as they were.
-- An approval succeeds just when the supervisor's revision is current, the batch has edits, the plan has a default and is unambiguous, and `moved` is right, or is neither given nor required. Every code then has a chute.
-- After version 1, no approval moves more than 10,000 codes since the last version, unless the supervisor gave their exact number. `confirm_moves` has the true number, comes only if no other refusal applies, and leaves the draft as it was.
-- The entries that are sent to the database for a version are exactly those of a draft that was approved, or of a plan that was restored.
-- A discard succeeds just when the revision is current and the batch has edits. It puts back the last version's plan.
-- A restore gives the new version and the draft exactly the entries of the version that was asked for, ids included. Storing and showing `restored_from` is only tested.
-- A restore succeeds just when the revision is current, the batch is empty, the version isn't the last, its plan has a default and is unambiguous, and `moved` is right, or is neither given nor required.
-- A restore never drops or approves an edit of the batch, and never moves more than 10,000 codes without their exact number.
-- A refused restore leaves the draft as it was, and its reason is the first that applies, in the order under Routes.
-
-**Access**
-- Every route but signing in and the health check is declared to need a session, and approving, discarding and restoring to need a supervisor's. Whose a session is, and that only supervisors manage accounts, are only tested.
-- Changing a password or closing an account succeeds only once the server library has ended all of that account's sessions.
+The proofs take a plan as it was read from the database. A request that they allow can still fail, as when it runs out of time or memory, or panics. `stet prove --list-claims` gives each claim's exact words.
 
 ### Checked at run time
-The server checks the whole draft for ambiguity before every save, and a plan again as it's approved or restored, by a check that's proved to be exact. So it approves no ambiguous version, even if another program has damaged the draft.
 
-The database checks these for any program that writes to it. Each is tested with a write that breaks it.
-- A new version has the next number, exactly the draft's entries, and a default.
-- A version, its entries and its batch's log can't be changed, deleted or added to.
-- The draft's counters can't be deleted, and each update of them raises its revision.
+The server checks for ambiguity again before every save, and as it approves or restores a plan, by a check that's proved to be exact. So it approves no ambiguous version, even if another program has damaged the draft.
 
-It doesn't check for ambiguity, and a role that may alter its tables can turn these checks off. Nor does it guard the draft's entries: if another program changes one, that isn't in the batch that the supervisor sees, but it's approved along with it, or dropped by a discard or a restore.
+The database makes any program that writes to it keep some rules, which src/database.stet lists. A new version has the next number, exactly the draft's entries and a default, and then neither it nor its batch's log can change. Each rule is tested with a write that breaks it, but a role that may alter the tables can turn them off. The database doesn't guard the draft's entries. If another program changes one, the supervisor doesn't see that in the batch, but it's approved along with it, or dropped by a discard or a restore.
 
 ### Only tested
-- The SQL that loads and saves plans, which version a route reads, the replies, their pages and the batch's log. Long random runs of edits, approvals, discards, restores, reports and restarts go through the routes, and are compared with a plain model.
-- The health check, while the database refuses connections, drops them or is silent, and once it's back.
-- Sessions, their limits, and who has which role. That includes stopping a write that's under way when its session ends.
-- Edits and approvals that race, also across two real servers, requests that are sent twice, and an approval that meets a crash or a lost reply.
-- Restores that race each other and an edit, meet a crash or a lost reply, or are of versions that an older build stored. That a refused one stores nothing is tested too.
-- That the pages reached by `next` are from one plan and one base, and list each item once. Every list is paged across edits, approvals, discards, restores and restarts.
-- That the report that a refused restore names lists just what it would move.
-- That a page is from one revision, and that an approval or a restore is compared with the version that's last, while others edit and approve.
-- The largest plan, of 50,000 entries. At that size an edit takes under a second, an approval one or two, a restore up to about three, a lookup under a tenth of one, and a report's page about a fifth, even if every code moves. slow/worst_plans.py times the plans that are hardest for the reports and for a restore.
-- That those writes stay within a few seconds when Postgres's statistics are out of date, as after the draft has been nearly empty. test/stale_statistics.py sets that up by hand, and slow/idle_service.py waits for it to happen. A discard of the largest plan takes a second or two, and about 1.6 s more for each million edits in its batch.
+
+- **Storage and replies.** That's the SQL, locking, which plans a route reads, each reply's JSON and `code`, the batch's log and `restored_from`. Long random runs through the routes are compared with a plain model.
+- **Pages.** Following `next` lists each item of one plan and base once, whatever happens between two pages.
+- **Sessions and roles.** That's whose a session is, when it ends, that its writes stop then, and that only supervisors manage accounts.
+- **Races and failures.** Edits, approvals and restores race each other and are sent twice, and approvals and restores meet crashes and lost replies. The health check is tried while the database is lost.
+- **The largest plan.** The scripts in test/ and slow/ time it on the built server, also while Postgres's statistics are out of date. Its memory was only measured by hand.
